@@ -21,6 +21,18 @@ pub fn clockwise(start: Angle, end: Angle) -> Angle {
   if end >= start { end - start } else { end - start + full_turn }
 }
 
+// The same the short way round, which is negative if that's counterclockwise.
+pub spec fn offset(start: Int, end: Int) -> Int {
+  turn = end - start
+  if turn >= half_turn {
+    turn - full_turn
+  } else if turn < -half_turn {
+    turn + full_turn
+  } else {
+    turn
+  }
+}
+
 pub fn turned(start: Angle, amount: Angle) -> Angle {
   claim clockwise(start, result) == amount
 

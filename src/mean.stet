@@ -1,0 +1,36 @@
+// Averages readings along the arc that holds them.
+import ./angle { Angle, clockwise, half_turn, offset }
+import ./arc { Arc, Readings }
+
+// The true mean may fall between two units, and `direction` is then the one before it. Each hour
+// begins on a whole unit, so both are always in the same hour.
+pub data Mean { direction: Angle, is_exact: Bool }
+
+// How far the readings pull clockwise from a direction, all told. It's 0 at their true mean.
+pub spec fn pull(readings: [Angle], direction: Angle) -> Int {
+  readings.sum(reading => offset(direction, reading))
+}
+
+pub fn along(span: Arc, readings: Readings) -> Mean {
+  proved require span.holds(readings) and span.width < half_turn
+  claim clockwise(span.start, result.direction) <= span.width
+  claim 0 <= pull(readings, result.direction) < readings.size
+  claim result.is_exact == (pull(readings, result.direction) == 0)
+
+  total: i128 = readings.sum(reading => clockwise(span.start, reading))
+  direction = angle.turned(span.start, total / readings.size)
+  proof pull_within_arc(span, readings, direction)
+  Mean { direction, is_exact: total % readings.size == 0 }
+}
+
+// Within less than half a turn, the circle behaves like a straight line.
+proof fn pull_within_arc(span: Arc, readings: [Angle], direction: Angle) {
+  require span.holds(readings), clockwise(span.start, direction) <= span.width < half_turn
+  claim pull(readings, direction)
+    == readings.sum(reading => clockwise(span.start, reading))
+      - readings.size * clockwise(span.start, direction)
+
+  if readings.size > 0 {
+    pull_within_arc(span, readings[..readings.size - 1], direction)
+  }
+}
