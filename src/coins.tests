@@ -1,0 +1,64 @@
+import tasks
+import ./angle { degree }
+
+fn coin(name: Str, degrees: [Int]) -> Coin {
+  Coin { name, readings: degrees.map(whole => Angle(degree * whole)) }
+}
+
+fn problem_with(input: [u8]) -> Text? {
+  _ = parse(input) catch problem { return problem.message() }
+  none
+}
+
+test "a coin's rows may be anywhere, and repeated readings all count" {
+  expect parse("coin,degrees\nb,10\na,-1\nb,10\nb,12")
+    == [coin("a", [359]), coin("b", [10, 10, 12])]
+}
+
+test "a spreadsheet's export is read" {
+  expect parse("\u{feff}Photo, Degrees ,COIN\r\n1.jpg, 5 ,\"RIC 4, p. 2\"\r\n,,\r\n\r\n")
+    == [coin("RIC 4, p. 2", [5])]
+}
+
+test "a line of spaces is blank" { expect parse("coin,degrees\na,1\n  \n") == [coin("a", [1])] }
+
+test "case tells names apart, but outer spaces and how an accent was typed don't" {
+  expect parse("coin,degrees\n12a,1\n12A,2\n 12a\u{a0},3\nN\u{ee}mes,4\nNi\u{302}mes,5")
+    == [coin("12A", [2]), coin("12a", [1, 3]), coin("Nîmes", [4, 5])]
+}
+
+test "a row that can't be read is named" {
+  expect problem_with("coin,degrees\na,1\n\na,x")
+    == `line 4: the reading "x" isn't a plain decimal number, such as 172.5`
+  expect problem_with("coin,degrees\na,")
+    == `line 2: the reading "" isn't a plain decimal number, such as 172.5`
+  expect problem_with("coin,degrees\na,1800")
+    == `line 2: the reading "1800" isn't between -360 and 360`
+  expect problem_with("coin,degrees\na,1\n,2") == "line 3: the coin has no name"
+  expect problem_with("coin,degrees\n\"a,1") == "line 2: a quote isn't closed"
+}
+
+test "a decimal comma or a missing cell isn't taken for a reading" {
+  expect parse("coin,degrees\n" + each("a,12,5", "a")) fails :bad_csv(csv.ParseError {
+    line: 2,
+    kind: :wrong_cell_count,
+  })
+}
+
+test "a file that isn't a list of readings is refused" {
+  expect parse(each("", " \n", "coin,degrees\n")) fails :no_readings
+  expect parse(each("a,1\n", "coin,radians\na,1", "coin;degrees\na;1")) fails :bad_header
+  expect parse("coin,degrees,Degrees\na,1,2") fails :bad_header
+  expect parse([0xff]) fails :not_utf8
+}
+
+// Changes one byte of a valid input, or truncates the input there.
+test "damaged input doesn't crash or hang the reader" (position: u16, new_byte: u8?) {
+  var input = copy "coin,photo,degrees\r\n\"a,\"\"é\",1,-12.5\n,,\nb,2,360\n".bytes
+  index = Int(position) % input.size
+  if new_byte is some(byte) { input[index] = byte } else { input.truncate(index) }
+  _ = tasks.isolated(
+    limits: tasks.Limits { cpu: :total(1s), memory: 1 << 28 },
+    () => problem_with(input) is none,
+  )
+}
