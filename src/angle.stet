@@ -66,3 +66,10 @@ pub fn parse_degrees(text: Str) -> i128 {
 
 // Reads a direction in degrees, where -10 is the same as 350, and 360 the same as 0.
 pub fn parse(text: Str) -> Angle { parse_degrees(text).floor_mod(full_turn) }
+
+// Writes an angle in degrees, with as many places as it takes.
+pub fn format(amount: Angle) -> Text {
+  places = "{amount % degree}".pad_start(max_places, '0')
+  last = places.bytes.find_last_where(digit => digit != '0') else return "{amount / degree}"
+  "{amount / degree}.{places.first_bytes(last + 1)}"
+}

@@ -36,3 +36,10 @@ test "more than one turn is refused" {
 test "a number is refused rather than rounded" {
   expect parse("14.999999999999999999999") fails :too_precise
 }
+
+expect format(150 * degree) == "150"
+expect format(degree / 20) == "0.05"
+
+test "a formatted angle reads back the same" (amount: Angle) {
+  expect parse(format(amount)) == amount
+}

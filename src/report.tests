@@ -1,0 +1,34 @@
+const threshold: Threshold = 150 * angle.degree
+
+fn row_for(degrees: Str) -> Text {
+  readings = degrees.words().map(word => angle.parse(word))
+  row(Coin { name: "a", readings }, threshold).join("|")
+}
+
+expect row_for("359 1") == "a|2|0.00|2.00|12"
+expect row_for("10 20") == "a|2|15.00|10.00|1 (tie)"
+expect row_for("2 181.5 0") == "a|3|-|180.50|ambiguous"
+
+test "a printed average stays within its hour, and below 360" {
+  expect row_for("14.999") == "a|1|14.99|0.00|12"
+  expect row_for("15.001") == "a|1|15.00|0.00|1"
+  expect row_for("359.999") == "a|1|359.99|0.00|12"
+}
+
+test "the report states the tie rule and the threshold" {
+  expect write([Coin { name: "denarius", readings: [0] }], angle.parse("120.125")) == """
+    coin      readings  average  spread  hour
+    denarius         1     0.00    0.00  12
+
+    Angles are in clockwise degrees, and are printed rounded down.
+    Spread: the shortest arc that holds all of a coin's readings.
+    Ambiguous: a coin with a spread of 120.125 or more gets no hour.
+    Tie rule: an average exactly halfway takes the clockwise hour (15 is 1, 345 is 12).
+
+    """
+}
+
+test "a name can't add a row or control the terminal" {
+  expect write([Coin { name: "a\nb\u{1b}", readings: [0] }], threshold)
+    .contains("a\u{fffd}b\u{fffd}")
+}
