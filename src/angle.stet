@@ -18,10 +18,12 @@ pub table ParseError | message: Str {
 
 // How far to turn clockwise to get from one direction to the other.
 pub fn clockwise(start: Angle, end: Angle) -> Angle {
+  claim (start + result) % full_turn == end
+
   if end >= start { end - start } else { end - start + full_turn }
 }
 
-// The same the short way round, which is negative if that's counterclockwise.
+// How far to turn by the shorter way round, which is negative if that's counterclockwise.
 pub spec fn offset(start: Int, end: Int) -> Int {
   turn = end - start
   if turn >= half_turn {

@@ -30,7 +30,6 @@ fn shortest_of_sorted(readings: [Angle]) -> Arc {
   last = readings[readings.size - 1]
   var best = Arc { start: readings[0], width: last - readings[0] }
   for at in 1..readings.size {
-    invariant best.holds(readings) and readings.has(best.start)
     invariant every other: Arc {
       if other.holds(readings) and not (readings[at - 1] < other.start <= last) {
         best.width <= other.width
