@@ -1,4 +1,5 @@
 // These tests run the real main on a simulated machine.
+import random
 import server/scenarios { CommandResult, run_command, start_command }
 
 const sample = """
@@ -33,6 +34,10 @@ fn with_tool(scene: fn()) {
   scenarios.run(main, autostart: false, files: [("in", sample)], scene)
 }
 
+fn unpadded_lines(text: Str) -> List<Text> {
+  text.lines().map(line => line.words().list().join(" "))
+}
+
 test "it reports on a file or on standard input" with scenarios {
   with_tool(() => {
     expect run_command("in") == CommandResult { stdout: sample_report }
@@ -43,8 +48,7 @@ test "it reports on a file or on standard input" with scenarios {
 
 test "the threshold can be changed" with scenarios {
   with_tool(() => {
-    lines =
-      run_command("--threshold 6.5 in").stdout.lines().map(line => line.words().list().join(" "))
+    lines = unpadded_lines(run_command("--threshold 6.5 in").stdout)
     expect lines.has("denarius 2 0.00 2.00 12")
     expect lines.has("solidus 3 - 6.50 ambiguous")
     expect lines.has("Ambiguous: a coin with a spread of 6.5 or more gets no hour.")
@@ -82,5 +86,64 @@ test "a reader that goes away ends the tool with 141" with scenarios {
     process = start_command("in")
     process.close_output()
     expect process.wait_for_exit(1m) == 141
+  })
+}
+
+// Few coins and steps of 5 degrees make ties, repeats and spreads right at the threshold common.
+type Name = a | b | c
+type Step = Int where -72 <= it <= 72
+type ThresholdStep = Int where 1 <= it <= 36
+type Rows = List<(Name, Step)> where it.size > 0
+
+// Works out a coin's line by trying everything, with none of the program's code.
+fn model_line(name: Name, degrees: [Int], threshold: Int) -> Text {
+  // Cut the circle at every step, and keep the cut that leaves the readings closest together.
+  var line = List<Int>(), spread = 360
+  for cut in 0..360 by 5 {
+    unrolled = degrees.map(reading => cut + (reading - cut).floor_mod(360)).sorted()
+    width = unrolled[unrolled.size - 1] - unrolled[0]
+    if width < spread {
+      spread = width
+      line = unrolled
+    }
+  }
+
+  count = degrees.size
+  if spread >= threshold { return "{name} {count} - {spread}.00 ambiguous" }
+
+  // The line may reach into a second turn, so try the hour marks of two.
+  distances = List.filled_by(25, mark => (mark * 30 * count - line.sum()).abs())
+  least = distances.min() else panic("there are marks")
+  mark = distances.find_last_where(distance => distance == least) else panic("one is nearest")
+  tie = if distances.count(distance => distance == least) == 2 { " (tie)" } else { "" }
+  hundredths = line.sum() * 100 / count % 36_000
+  average = "{hundredths / 100}.{(hundredths % 100).zero_pad(2)}"
+  "{name} {count} {average} {spread}.00 {(mark + 11) % 12 + 1}{tie}"
+}
+
+fn as_csv(rows: [(Name, Step)]) -> Text {
+  "coin,degrees\n" + rows.map(((name, step)) => "{name},{step * 5}").join("\n")
+}
+
+test "the table matches a simple model, in any order" (
+  rows: Rows,
+  threshold: ThresholdStep,
+  seed: u32,
+) with scenarios {
+  var expected: List<Text> = ["coin readings average spread hour"]
+  for name in Name.all {
+    degrees = rows.filter(row => row.0 == name).map(row => row.1 * 5)
+    if not degrees.is_empty() { expected.push(model_line(name, degrees, threshold * 5)) }
+  }
+
+  var shuffled = copy rows[..], rng = random.new(seed)
+  rng.shuffle(edit shuffled)
+
+  with_tool(() => {
+    result = run_command("-t {threshold * 5}", input: as_csv(rows))
+    (results, _) = result.stdout.cut_text("\n\n")
+    expect result.exit_code == 0
+    expect unpadded_lines(results) == expected
+    expect run_command("-t {threshold * 5}", input: as_csv(shuffled)) == result
   })
 }
