@@ -20,3 +20,18 @@
 5. The order of my readings never changes the result.
 6. The printed average never contradicts the printed hour.
 7. No reading is dropped or guessed at: a row that can't be read stops the run, and is named.
+
+## Other rules
+- Coins are listed by name, character by character, so `Z` comes before `a`, and `10` before `2`.
+- Case matters in a coin's name, since `12a` and `12A` may be two catalog entries. Spaces around it,
+  and whether an accent was typed as one character or two, don't.
+- The two headings may be in any case and any position, but each has to appear just once.
+- Blank rows are skipped. Any other row needs a name, a reading and as many cells as the first.
+- A negative reading is counterclockwise, and 360 is the same as 0.
+- A reading with an exponent, a decimal comma, a degree sign or a nonzero digit past the 20th place
+  is refused.
+- The first mistake in the file stops the run, and no coin is reported. So does a file with no
+  readings.
+- A coin with one reading gets an hour, and a spread of 0.
+- Scattered readings, such as 0, 120 and 240, are ambiguous too, though no two are opposite.
+- A control character in a name is printed as U+FFFD.
