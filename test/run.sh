@@ -27,6 +27,14 @@ expect_text out 'Tie rule: '
 expect_exit 0 "$PROGRAM" -t 180 < in
 expect_text out 'flipped         2    90.50  177.00  3'
 
+# A report that couldn't be written isn't a success.
+expect_exit 3 sh -c '"$PROGRAM" in >&-'
+expect_text err 'die-axis: the output is incomplete: '
+if [ -c /dev/full ]; then
+  expect_exit 3 sh -c '"$PROGRAM" in > /dev/full'
+  expect_text err 'the disk is full'
+fi
+
 echo 'flipped,north' >> in
 expect_exit 1 "$PROGRAM" in
 expect_text err 'line 6: '
