@@ -25,6 +25,8 @@
 - Coins are listed by name, character by character, so `Z` comes before `a`, and `10` before `2`.
 - Case matters in a coin's name, since `12a` and `12A` may be two catalog entries. Spaces around it,
   and whether an accent was typed as one character or two, don't.
+- A soft hyphen, a text direction mark, a zero-width space, a word joiner or a byte-order mark is
+  dropped from a name, since it can't be seen. A name with nothing but blanks left is no name.
 - The two headings may be in any case and any position, but each has to appear just once.
 - Blank rows are skipped. Any other row needs a name, a reading and as many cells as the first.
 - A negative reading is counterclockwise, and 360 is the same as 0.

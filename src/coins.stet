@@ -50,15 +50,37 @@ fn readings_by_name(text: Str) -> Map<Text, List<Angle>> {
       fail csv.ParseError { line: rows.line, kind: :wrong_cell_count }
     }
 
-    name = unicode.nfc(unicode.trim(rows.row[name_column]))
-    if name.is_empty() { fail Problem.no_name(rows.line) }
-
+    name = name_in(rows.row[name_column]) else fail Problem.no_name(rows.line)
     cell = unicode.trim(rows.row[degrees_column])
     reading = angle.parse(cell) catch reason { fail Problem.bad_reading(rows.line, cell, reason) }
     by_name.get_or_insert(name, []).push(reading)
   }
 
   by_name
+}
+
+// Names that are pasted from elsewhere bring these along: a soft hyphen, the marks of text
+// direction, and spaces with no width. Joiners aren't among them, since they change a spelling.
+const invisible: [Char] = [
+  '\u{ad}', '\u{61c}', '\u{200b}', '\u{200e}', '\u{200f}', '\u{2060}', '\u{feff}',
+]
+
+// A difference that can't be seen mustn't split a coin in two, since each half would get an hour
+// even if they point in opposite directions.
+fn name_in(cell: Str) -> Text? {
+  name = unicode.nfc(unicode.trim(without_invisible(cell)))
+  if name.is_blank() { none } else { name }
+}
+
+fn without_invisible(text: Str) -> Text {
+  if text.is_ascii() { return text }
+
+  var visible = ""
+  for char in text.chars {
+    if not invisible.has(char) { visible.push_char(char) }
+  }
+
+  visible
 }
 
 // Skips blank rows, which may be a line of spaces, or of commas if a spreadsheet saved it.

@@ -27,6 +27,21 @@ test "case tells names apart, but outer spaces and how an accent was typed don't
     == [coin("12A", [2]), coin("12a", [1, 3]), coin("Nîmes", [4, 5])]
 }
 
+test "an invisible character doesn't tell names apart, wherever it is" {
+  mark = each("\u{ad}", "\u{61c}", "\u{200b}", "\u{200e}", "\u{200f}", "\u{2060}", "\u{feff}")
+  expect parse("coin,degrees\nN\u{ee}mes,1\n{mark} Ni{mark}\u{302}mes {mark},2")
+    == [coin("Nîmes", [1, 2])]
+}
+
+test "a joiner is kept, since it changes how some scripts are spelled" {
+  expect parse("coin,degrees\nab,1\na\u{200c}b,2") == [coin("ab", [1]), coin("a\u{200c}b", [2])]
+}
+
+test "a name that can't be seen is no name" {
+  name = each("\u{200b}", "\u{200e} ", "\u{200d}")
+  expect parse("coin,degrees\n{name},1") fails :no_name(2)
+}
+
 test "a row that can't be read is named" {
   expect problem_with("coin,degrees\na,1\n\na,x")
     == `line 4: the reading "x" isn't a plain decimal number, such as 172.5`
