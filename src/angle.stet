@@ -1,5 +1,7 @@
 // Angles as whole numbers of a tiny unit, so that adding and comparing them is exact.
 
+part proofs/angle
+
 // Twenty places hold every digit of a float that another program printed without an exponent, and
 // leave room in an i128 for the sum of any list of angles.
 pub const max_places = 20
@@ -42,9 +44,38 @@ pub fn turned(start: Angle, amount: Angle) -> Angle {
   if end < full_turn { end } else { end - full_turn }
 }
 
+// The text is a plain decimal, and its value in degrees is exactly this amount.
+pub spec fn spells(text: [u8], amount: Int) -> Bool {
+  is_negative = text.starts_with("-")
+  unsigned = if is_negative or text.starts_with("+") { text[1..] } else { text }
+  (whole, after_point) = unsigned.cut('.')
+  fraction = after_point else []
+  whole.size + fraction.size > 0
+    and are_digits(whole + fraction)
+    and has_value(whole, fraction, if is_negative { -amount } else { amount })
+}
+
+// A decimal is its digits, read as a whole number, and divided by ten for each place.
+spec fn has_value(whole: [u8], fraction: [u8], amount: Int) -> Bool {
+  opaque
+  amount * Int(10).power(fraction.size) == value_of_digits(whole + fraction, 10) * degree
+}
+
+spec fn are_digits(text: [u8]) -> Bool {
+  every byte in text { '0' <= byte <= '9' }
+}
+
 // Reads a number of degrees. It never rounds, since that could make or break a tie.
 pub fn parse_degrees(text: Str) -> i128 {
-  claim if succeeds { -full_turn <= result <= full_turn }
+  claim if succeeds {
+    spells(text, result) and -360 * degree <= result <= 360 * degree
+  }
+
+  claim every amount: i128 {
+    if spells(text, amount) and -360 * degree <= amount <= 360 * degree {
+      succeeds and result == amount
+    }
+  }
 
   unsigned = text.strip_prefix("-") else text.trim_prefix("+")
   (whole, after_point) = unsigned.cut('.')
@@ -54,20 +85,57 @@ pub fn parse_degrees(text: Str) -> i128 {
     fail ParseError.not_a_number
   }
 
+  proof exact_size(whole, fraction)
   if fraction.bytes.find_last_where(digit => digit != '0') is some(last) and last >= max_places {
+    prove not every at in 20..fraction.size { fraction[at] == '0' }
     fail ParseError.too_precise
   }
 
-  // These are all digits, so only overflow can make them fail.
+  prove every at in 20..fraction.size { fraction[at] == '0' }
+
   places = fraction.first_bytes(max_places).pad_end(max_places, '0')
-  size = i128.parse(whole + places) catch _ { fail ParseError.out_of_range }
-  if not (0 <= size <= full_turn) { fail ParseError.out_of_range }
+  proof cut_or_padded(fraction)
+  prove places == twenty_places(fraction)
+  size = within_a_turn(whole + places) else fail ParseError.out_of_range
 
   if text.starts_with("-") { -size } else { size }
 }
 
+// Reads a count of units. `i128.parse` would do, but it has no claim about a number that overflows.
+fn within_a_turn(digits: [u8]) -> i128? {
+  proved require are_digits(digits)
+  claim (result is none) == (value_of_digits(digits, 10) > full_turn)
+  claim if result is some(size) { size == value_of_digits(digits, 10) }
+
+  var size: i128 = 0
+  for at, digit in digits {
+    invariant size == value_of_digits(digits[..at], 10) and 0 <= size <= full_turn
+
+    size = size * 10 + (digit - '0')
+    prove size == value_of_digits(digits[..at + 1], 10)
+    proof valued_on(digits, 10, at + 1)
+    if size > full_turn { return none }
+  }
+
+  size
+}
+
+// The text gives this direction, clockwise or counterclockwise, and within one turn.
+pub spec fn points_to(text: [u8], direction: Angle) -> Bool {
+  spells(text, direction)
+    or spells(text, direction - 360 * degree)
+    or (direction == 0 and spells(text, 360 * degree))
+}
+
 // Reads a direction in degrees, where -10 is the same as 350, and 360 the same as 0.
-pub fn parse(text: Str) -> Angle { parse_degrees(text).floor_mod(full_turn) }
+pub fn parse(text: Str) -> Angle {
+  claim if succeeds { points_to(text, result) }
+  claim every direction: Angle {
+    if points_to(text, direction) { succeeds and result == direction }
+  }
+
+  parse_degrees(text).floor_mod(full_turn)
+}
 
 // Writes an angle in degrees, with as many places as it takes.
 pub fn format(amount: Angle) -> Text {

@@ -23,6 +23,44 @@ test "what's written is what's read" (whole: u8, fraction: u16) {
   expect parse_degrees("-{text}") == -size
 }
 
+type Digit = Int where 0 <= it <= 9
+type Whole = Int where 0 <= it <= 400
+type Places = List<Digit> where it.size <= 20
+type Zeros = Int where 0 <= it <= 45
+
+test "every place counts, up to a full turn, and zeros at either end don't" (
+  whole: Whole,
+  places: Places,
+  leading: Zeros,
+  trailing: Zeros,
+) {
+  var text = "0".repeat(leading) + "{whole}.", size: i128 = degree * whole, unit = degree
+  for digit in places {
+    text.add_int(digit)
+    unit /= 10
+    size += unit * digit
+  }
+
+  text.add("0".repeat(trailing))
+  for (sign, amount) in [("", size), ("+", size), ("-", -size)] {
+    if size <= 360 * degree {
+      expect parse_degrees(sign + text) == amount
+    } else {
+      expect parse_degrees(sign + text) fails :out_of_range
+    }
+  }
+}
+
+test "each of the twenty places is read, and a digit past them is refused" {
+  place = each(1..=45)
+  text = "359." + "0".repeat(place - 1) + "7"
+  if place <= 20 {
+    expect parse(text) == 359 * degree + 7 * i128.parse("1" + "0".repeat(20 - place))
+  } else {
+    expect parse(text) fails :too_precise
+  }
+}
+
 test "anything but a plain decimal is refused" {
   text = each("", ".", "-", "-+5", "--5", "1.2.3", "1.-2", "1e2", "nan", "inf", "12,5", "1_0", "9°")
   expect parse(text) fails :not_a_number
