@@ -4,6 +4,8 @@ import unicode
 import ./angle { Angle }
 import ./arc { Readings }
 
+part layout, proofs/coins
+
 pub data Coin { name: Text, readings: Readings }
 
 pub type Problem =
@@ -27,36 +29,113 @@ pub fn Problem.message(self) -> Text {
 
 // The coins are sorted by name, so that the order of the rows doesn't show in the report.
 pub fn parse(input: [u8]) -> List<Coin> {
+  claim succeeds == is_valid(input)
+  claim if succeeds { are_grouped(result, entries_in(input)) }
+
   text = input.utf8() else fail Problem.not_utf8
   by_name = readings_by_name(text) catch csv.ParseError(error) { fail Problem.bad_csv(error) }
   if by_name.is_empty() { fail Problem.no_readings }
 
   var coins = by_name.map((name, readings) => Coin { name, readings })
+  spec unsorted = coins
+  spec entries = entries_in(input)
+  prove every at, entry in by_name.entry_list() {
+    unsorted[at].name == entry.key and unsorted[at].readings == entry.value
+  }
+
+  prove every entry in entries {
+    any coin in unsorted { coin.name == entry.name }
+  }
+
+  prove every coin in unsorted { coin.readings == readings_of(coin.name, entries) }
+  prove every j in 0..unsorted.size {
+    every i in 0..j { unsorted[i].name != unsorted[j].name }
+  }
+
   coins.sort_by(coin => coin.name[..])
+  prove every coin in unsorted {
+    any other in coins { other.name == coin.name }
+  }
+
+  prove every entry in entries {
+    any coin in coins { coin.name == entry.name }
+  }
+
   coins
 }
 
 fn readings_by_name(text: Str) -> Map<Text, List<Angle>> {
+  claim (succeeds and not result.is_empty()) == is_valid(text)
+  claim if succeeds { holds(result, entries_in(text)) }
+
   var rows = csv.reader(text, ',')
   if not next_filled_row(edit rows) { fail Problem.no_readings }
 
-  headings = rows.row.map(heading => unicode.trim(heading).lower_ascii())
-  name_column = find_column(headings, "coin")
-  degrees_column = find_column(headings, "degrees")
+  spec header = cells(rows.row)
+  spec body = filled_rows(rows.remaining())
+  prove rows_in(text) == [header] + body
+  prove rows_in(text)[0] == header and rows_in(text)[1..] == body
+  columns = find_columns(rows.row)
 
   var by_name = Map<Text, List<Angle>>()
-  while next_filled_row(edit rows) {
-    if rows.row.size != headings.size {
-      fail csv.ParseError { line: rows.line, kind: :wrong_cell_count }
-    }
+  spec var done: List<List<List<u8>>> = []
+  loop {
+    invariant is_ready(rows)
+    invariant is_csv(rows.remaining()) == is_csv(csv.without_bom(text, true))
+    invariant body == done + filled_rows(rows.remaining())
+    invariant every row in done { entry_in(header, row) is not none }
+    invariant by_name.is_empty() == (done.size == 0)
+    invariant holds(by_name, entries_below(header, done))
 
-    name = name_in(rows.row[name_column]) else fail Problem.no_name(rows.line)
-    cell = unicode.trim(rows.row[degrees_column])
-    reading = angle.parse(cell) catch reason { fail Problem.bad_reading(rows.line, cell, reason) }
+    if not next_filled_row(edit rows) { break }
+    spec row = cells(rows.row)
+    prove body[done.size] == row
+    (name, reading) = read_row(rows.row, rows.line, columns)
+    spec entry = Entry { name, reading }
+    spec before = by_name
     by_name.get_or_insert(name, []).push(reading)
+    proof one_more_entry(before, by_name, entries_below(header, done), entry)
+    prove entries_below(header, done + [row]) == entries_below(header, done) + [entry]
+    spec done = done + [row]
   }
 
+  prove body == done
   by_name
+}
+
+// Where the two cells that matter are, in a row that's as long as the header.
+type Columns { count: Size, name: Size, degrees: Size, header: ProofOnly<List<List<u8>>> }
+  claim @count == @header.size
+  claim column_of(@header, "coin") == @name and column_of(@header, "degrees") == @degrees
+
+fn find_columns(header: [Text]) -> Columns {
+  claim succeeds == is_header(cells(header))
+  claim if succeeds { result.header == cells(header) }
+
+  headings = header.map(heading => heading_in(heading))
+  prove cells(headings) == cells(header).map(cell => heading_of(cell))
+  Columns {
+    count: header.size,
+    name: find_column(headings, "coin"),
+    degrees: find_column(headings, "degrees"),
+    header: proof_only(cells(header)),
+  }
+}
+
+fn heading_in(cell: Str) -> Text { unicode.trim(cell).lower_ascii() }
+
+fn read_row(row: [Text], line: Size, columns: Columns) -> (Text, Angle) {
+  claim succeeds == (entry_in(columns.header, cells(row)) is not none)
+  claim if succeeds {
+    entry_in(columns.header, cells(row)) == Entry { name: result.0, reading: result.1 }
+  }
+
+  if row.size != columns.count { fail csv.ParseError { line, kind: :wrong_cell_count } }
+
+  name = name_in(row[columns.name]) else fail Problem.no_name(line)
+  cell = unicode.trim(row[columns.degrees])
+  reading = angle.parse(cell) catch reason { fail Problem.bad_reading(line, cell, reason) }
+  (name, reading)
 }
 
 // Names that are pasted from elsewhere bring these along: a soft hyphen, the marks of text
@@ -85,7 +164,25 @@ fn without_invisible(text: Str) -> Text {
 
 // Skips blank rows, which may be a line of spaces, or of commas if a spreadsheet saved it.
 fn next_filled_row(edit rows: csv.Reader) -> Bool {
+  proved require is_ready(rows)
+  claim if fails { not is_csv((old rows).remaining()) }
+  claim if succeeds {
+    is_ready(rows) and is_csv(rows.remaining()) == is_csv((old rows).remaining())
+  }
+
+  claim if succeeds and result {
+    filled_rows((old rows).remaining()) == [cells(rows.row)] + filled_rows(rows.remaining())
+  }
+
+  claim if succeeds and not result {
+    filled_rows((old rows).remaining()).size == 0 and rows.remaining() == ""
+  }
+
   while rows.next() {
+    invariant is_ready(rows)
+    invariant is_csv(rows.remaining()) == is_csv((old rows).remaining())
+    invariant filled_rows(rows.remaining()) == filled_rows((old rows).remaining())
+
     if not rows.row.all(cell => cell.is_blank()) { return true }
   }
 
