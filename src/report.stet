@@ -1,28 +1,91 @@
 // Writes the table of results, and the rules that they follow.
 import unicode
 import ./angle { Angle }
-import ./axis { Threshold }
+import ./axis { Estimate, Threshold }
 import ./coins { Coin }
 import ./hour
 
 type Degrees = Decimal(2)
 
 const hundredth: i128 = angle.degree / 100
+const headings: List<Text> = ["coin", "readings", "average", "spread", "hour"]
 
 pub fn write(measured: [Coin], threshold: Threshold) -> Text {
-  var rows: List<List<Text>> = [["coin", "readings", "average", "spread", "hour"]]
-  for coin in measured { rows.push(row(coin, threshold)) }
+  // The report is the whole table, and then the rules.
+  claim any unicode.format_table(cells, _) returned lines {
+    cells == rows(measured, threshold) and result == lines + "\n" + legend(threshold)
+  }
 
-  unicode.format_table(rows, [:left, :right, :right, :right, :left]) + "\n" + legend(threshold)
+  unicode.format_table(rows(measured, threshold), [:left, :right, :right, :right, :left])
+    + "\n"
+    + legend(threshold)
 }
 
+fn rows(measured: [Coin], threshold: Threshold) -> List<List<Text>> {
+  claim result.size == measured.size + 1
+  claim result[0] == headings
+  claim every at, coin in measured {
+    shows(result[at + 1], coin, axis.estimate(coin.readings, threshold))
+  }
+
+  var all: List<List<Text>> = [headings]
+  for done, coin in measured {
+    invariant all.size == done + 1 and all[0] == headings
+    invariant every at in 0..done {
+      shows(all[at + 1], measured[at], axis.estimate(measured[at].readings, threshold))
+    }
+
+    all.push(row(coin, threshold))
+  }
+
+  all
+}
+
+// The five cells are the coin's name, its count of readings, and this estimate.
+spec fn shows(cells: [Text], coin: Coin, estimate: Estimate) -> Bool {
+  opaque
+  cells.size == 5
+    and cells[0] == coin.name
+    and cells[1] == signed_decimal(coin.readings.size)
+    and cells[3] == two_places(estimate.spread)
+    and match estimate.axis {
+      none => cells[2] == "-" and cells[4] == "ambiguous"
+      some(found) => cells[2] == two_places(found.average)
+        and cells[4] == signed_decimal(found.hour) + if found.is_tie { " (tie)".bytes } else { [] }
+    }
+}
+
+spec fn two_places(amount: Angle) -> [u8] { fixed_point_text(amount * 100 / angle.degree, 2) }
+
 fn row(coin: Coin, threshold: Threshold) -> List<Text> {
+  claim shows(result, coin, axis.estimate(coin.readings, threshold))
+
+  // A reader sees no hour beside two readings that are the threshold or more apart.
+  claim every a in coin.readings {
+    every b in coin.readings {
+      if angle.offset(a, b).abs() >= threshold { result[4] == "ambiguous" }
+    }
+  }
+
+  // Read back as a number, the printed average is in the printed hour, and a tie is printed as
+  // exactly halfway.
+  claim every printed: Angle {
+    if angle.spells(result[2], printed) {
+      result[4] == "{hour.nearest(printed)}"
+        or (result[4] == "{hour.nearest(printed)} (tie)" and hour.is_halfway(printed))
+    }
+  }
+
   estimate = axis.estimate(coin.readings, threshold)
   average = estimate.axis.map(found => "{rounded_down(found.average)}") else "-"
   verdict = match estimate.axis {
     none => "ambiguous"
     some(found) if found.is_tie => "{found.hour} (tie)"
     some(found) => "{found.hour}"
+  }
+
+  proof if estimate.axis is some(found) {
+    angle.hundredths_read_back(found.average * 100 / angle.degree)
   }
 
   [coin.name, "{coin.readings.size}", average, "{rounded_down(estimate.spread)}", verdict]

@@ -95,3 +95,32 @@ proof fn digits_range(digits: [u8]) {
 
   if digits.size > 0 { digits_range(digits[..digits.size - 1]) }
 }
+
+// A number that's printed with two places spells that many hundredths, and no other amount.
+pub proof fn hundredths_read_back(hundredths: Int) {
+  require hundredths >= 0
+  claim every amount: i128 {
+    spells(fixed_point_text(hundredths, 2), amount) == (amount * 100 == hundredths * degree)
+  }
+
+  whole = decimal(hundredths / 100)
+  fraction = zero_padded(hundredths % 100, 2)
+  text = fixed_point_text(hundredths, 2)
+  prove pow10(2) == 100 and Int(10).power(2) == 100
+  prove text == whole + ['.'] + fraction
+  number_reads_back(hundredths % 100, 2)
+  prove decimal(hundredths % 100).size <= 2
+  prove fraction.size == 2
+    and are_digits(fraction)
+    and value_of_digits(fraction, 10) == hundredths % 100
+  decimal_back(hundredths / 100)
+  joined_digits(whole, fraction)
+  prove value_of_digits(whole + fraction, 10) == hundredths
+  prove text.find('.') == whole.size
+  prove text.cut('.') == (whole, some(fraction))
+  prove not text.starts_with("-") and not text.starts_with("+")
+  prove are_digits(whole + fraction)
+  prove every amount: i128 {
+    has_value(whole, fraction, amount) == (amount * 100 == hundredths * degree)
+  }
+}
