@@ -15,6 +15,8 @@ pub data Axis { average: Angle, hour: Hour, is_tie: Bool }
 pub data Estimate { spread: Angle, axis: Axis? }
 
 pub fn estimate(readings: Readings, threshold: Threshold) -> Estimate {
+  claim never panics
+  claim terminates
   claim result.spread == arc.shortest(readings).width
   claim (result.axis is none) == (result.spread >= threshold)
 
@@ -65,4 +67,6 @@ pub proof fn order_is_ignored(readings: Readings, shuffled: Readings, threshold:
   claim estimate(readings, threshold) == estimate(shuffled, threshold)
 
   arc.order_is_ignored(readings, shuffled)
+  span = arc.shortest(readings)
+  if span.width < threshold { mean.order_is_ignored(span, readings, shuffled) }
 }

@@ -64,6 +64,25 @@ pub fn parse(input: [u8]) -> List<Coin> {
   coins
 }
 
+pub proof fn order_is_ignored(input: [u8], coins: [Coin], shuffled: [u8], others: [Coin]) {
+  require is_valid(input), is_reordering(input, shuffled)
+  claim is_valid(shuffled)
+  claim if are_grouped(coins, entries_in(input)) and are_grouped(others, entries_in(shuffled)) {
+    are_alike(coins, others)
+  }
+
+  header = rows_in(input)[0]
+  permutation_all(
+    rows_in(shuffled)[1..],
+    rows_in(input)[1..],
+    row => entry_in(header, row) is not none,
+  )
+  entries_are_reordered(header, rows_in(input)[1..], rows_in(shuffled)[1..])
+  if are_grouped(coins, entries_in(input)) and are_grouped(others, entries_in(shuffled)) {
+    groups_are_reordered(coins, entries_in(input), others, entries_in(shuffled))
+  }
+}
+
 fn readings_by_name(text: Str) -> Map<Text, List<Angle>> {
   claim (succeeds and not result.is_empty()) == is_valid(text)
   claim if succeeds { holds(result, entries_in(text)) }

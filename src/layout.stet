@@ -33,6 +33,25 @@ pub spec fn readings_of(name: [u8], entries: [Entry]) -> [Angle] {
   entries.filter(entry => entry.name == name).map(entry => entry.reading)
 }
 
+// The second is a CSV file too, with the same header, and the same rows below it in any order.
+pub spec fn is_reordering(input: [u8], shuffled: [u8]) -> Bool {
+  rows = rows_in(input)
+  others = rows_in(shuffled)
+  is_utf8(shuffled)
+    and is_csv(csv.without_bom(shuffled, true))
+    and rows.size > 0
+    and others.size > 0
+    and rows[0] == others[0]
+    and is_permutation(rows[1..], others[1..])
+}
+
+// These are the same coins in the same order, though each one's readings may be in another.
+pub spec fn are_alike(coins: [Coin], others: [Coin]) -> Bool {
+  coins.size == others.size and every at, coin in coins {
+    coin.name == others[at].name and is_permutation(coin.readings, others[at].readings)
+  }
+}
+
 // The rows that aren't blank. Each is a list of cells, and each cell is its bytes.
 pub spec fn rows_in(input: [u8]) -> [List<List<u8>>] { filled_rows(csv.without_bom(input, true)) }
 

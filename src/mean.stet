@@ -13,14 +13,38 @@ pub spec fn pull(readings: [Angle], direction: Angle) -> Int {
 
 pub fn along(span: Arc, readings: Readings) -> Mean {
   proved require span.holds(readings) and span.width < half_turn
+  claim never panics
   claim clockwise(span.start, result.direction) <= span.width
   claim 0 <= pull(readings, result.direction) < readings.size
   claim result.is_exact == (pull(readings, result.direction) == 0)
 
-  total: i128 = readings.sum(reading => clockwise(span.start, reading))
+  // This is a loop, and not a `sum`, so that it can say why the total never overflows.
+  var total: i128 = 0
+  for at, reading in readings {
+    invariant total == readings[..at].sum(each => clockwise(span.start, each))
+    invariant 0 <= total <= at * half_turn
+
+    total += clockwise(span.start, reading)
+  }
+
   direction = angle.turned(span.start, total / readings.size)
   proof pull_within_arc(span, readings, direction)
   Mean { direction, is_exact: total % readings.size == 0 }
+}
+
+pub proof fn order_is_ignored(span: Arc, readings: Readings, shuffled: Readings) {
+  require is_permutation(readings, shuffled)
+  require span.holds(readings), span.holds(shuffled), span.width < half_turn
+  claim along(span, readings) == along(span, shuffled)
+
+  first = along(span, readings).direction
+  second = along(span, shuffled).direction
+  pull_within_arc(span, readings, first)
+  pull_within_arc(span, shuffled, second)
+  permutation_sum(readings, shuffled, reading => clockwise(span.start, reading))
+  prove readings.size == shuffled.size
+  prove clockwise(span.start, first) == clockwise(span.start, second)
+  prove first == second
 }
 
 // Within less than half a turn, the circle behaves like a straight line.

@@ -21,6 +21,35 @@ pub fn write(measured: [Coin], threshold: Threshold) -> Text {
     + legend(threshold)
 }
 
+// If a file is accepted, so is any reordering of its rows, and the report is the same.
+pub proof fn order_is_ignored(input: [u8], shuffled: [u8], threshold: Threshold) {
+  require coins.is_valid(input), coins.is_reordering(input, shuffled)
+  claim write(coins.parse(input), threshold) == write(coins.parse(shuffled), threshold)
+
+  coins.order_is_ignored(input, [], shuffled, [])
+  measured = coins.parse(input)
+  others = coins.parse(shuffled)
+  coins.order_is_ignored(input, measured, shuffled, others)
+  alike_rows(measured, others, threshold)
+}
+
+proof fn alike_rows(measured: [Coin], others: [Coin], threshold: Threshold) {
+  require coins.are_alike(measured, others)
+  claim rows(measured, threshold) == rows(others, threshold)
+
+  left = rows(measured, threshold)
+  right = rows(others, threshold)
+  prove every at in 0..measured.size { left[at + 1] == right[at + 1] } by {
+    axis.order_is_ignored(measured[at].readings, others[at].readings, threshold)
+    prove shows(left[at + 1], measured[at], axis.estimate(measured[at].readings, threshold))
+    prove shows(right[at + 1], others[at], axis.estimate(others[at].readings, threshold))
+  }
+
+  prove every at in 1..left.size { left[at] == right[at] } by {
+    prove left[(at - 1) + 1] == right[(at - 1) + 1]
+  }
+}
+
 fn rows(measured: [Coin], threshold: Threshold) -> List<List<Text>> {
   claim result.size == measured.size + 1
   claim result[0] == headings

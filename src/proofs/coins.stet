@@ -37,3 +37,77 @@ proof fn one_more_entry(
   require any name, _ in after { name == entry.name }
   claim holds(after, entries + [entry])
 }
+
+proof fn entries_are_reordered(
+  header: [List<u8>],
+  rows: [List<List<u8>>],
+  shuffled: [List<List<u8>>],
+) {
+  require is_permutation(rows, shuffled)
+  claim is_permutation(entries_below(header, rows), entries_below(header, shuffled))
+
+  permutation_map(rows, shuffled, row => entry_in(header, row))
+  present_entries(header, rows)
+  present_entries(header, shuffled)
+  permutation_filter(rows, shuffled, row => entry_in(header, row) is not none)
+  permutation_map(
+    rows.filter(row => entry_in(header, row) is not none),
+    shuffled.filter(row => entry_in(header, row) is not none),
+    row => entry_in(header, row) else Entry { name: [], reading: 0 },
+  )
+}
+
+proof fn present_entries(header: [List<u8>], rows: [List<List<u8>>]) {
+  claim entries_below(header, rows)
+    == rows
+      .filter(row => entry_in(header, row) is not none)
+      .map(row => entry_in(header, row) else Entry { name: [], reading: 0 })
+
+  if rows.size > 0 { present_entries(header, rows[..rows.size - 1]) }
+}
+
+proof fn groups_are_reordered(coins: [Coin], entries: [Entry], others: [Coin], shuffled: [Entry]) {
+  require are_grouped(coins, entries),
+    are_grouped(others, shuffled),
+    is_permutation(entries, shuffled)
+  claim are_alike(coins, others)
+
+  names_are_kept(coins, entries, others, shuffled)
+  names_are_kept(others, shuffled, coins, entries)
+  names = coins.map(coin => coin.name)
+  other_names = others.map(coin => coin.name)
+  same_members_sorted(names, other_names, (a, b) => a < b)
+  prove coins.size == others.size
+  prove every at in 0..coins.size { coins[at].name == others[at].name } by {
+    prove names[at] == other_names[at]
+  }
+
+  prove every at in 0..coins.size { is_permutation(coins[at].readings, others[at].readings) } by {
+    readings_are_reordered(coins[at].name, entries, shuffled)
+  }
+}
+
+proof fn names_are_kept(coins: [Coin], entries: [Entry], others: [Coin], shuffled: [Entry]) {
+  require are_grouped(coins, entries),
+    are_grouped(others, shuffled),
+    is_permutation(entries, shuffled)
+  claim every coin in coins {
+    any other in others { other.name == coin.name }
+  } by {
+    readings_are_reordered(coin.name, entries, shuffled)
+    prove readings_of(coin.name, shuffled).size > 0
+    prove any entry in shuffled { entry.name == coin.name }
+  }
+}
+
+proof fn readings_are_reordered(name: [u8], entries: [Entry], shuffled: [Entry]) {
+  require is_permutation(entries, shuffled)
+  claim is_permutation(readings_of(name, entries), readings_of(name, shuffled))
+
+  permutation_filter(entries, shuffled, entry => entry.name == name)
+  permutation_map(
+    entries.filter(entry => entry.name == name),
+    shuffled.filter(entry => entry.name == name),
+    entry => entry.reading,
+  )
+}
