@@ -27,13 +27,47 @@ ThresholdOption is FromText {
   misfit = "must be a number of degrees above 0 and at most 180"
 
   fn read(text: Str) -> ThresholdOption? {
+    claim every spread: Threshold {
+      angle.spells(text, spread) == (result is some(option) and option.spread == spread)
+    }
+
     spread = angle.parse_degrees(text) catch _ { return none }
     ThresholdOption { spread: try Threshold.of(spread) }
   }
 }
 
 fn main() -> u8 {
+  claim before run(given) {
+    any cli.read<Options>(_, _, _, _, _) returned options { given.threshold == options.threshold }
+  }
+
+  claim every run(_) returned code { result == code }
+
   options = cli.read<Options>("die-axis") catch e { return cli.report(e) }
+  run(options)
+}
+
+fn run(options: Options) -> u8 {
+  claim never uses files except [files.read]
+  claim never uses programs
+  claim io.Reader.read_all.calls.size <= 1
+
+  // Success means that the whole report on the input was printed, and nothing else.
+  claim if result == 0 {
+    any io.Reader.read_all(_, _) returned input {
+      io.printed() == report.write(coins.parse(input), options.threshold.spread).bytes
+    }
+  }
+
+  // Each other exit code has one cause.
+  claim (result == 1) == any io.Reader.read_all(_, _) returned input { not coins.is_valid(input) }
+  claim (result == 2) == not io.Reader.read_all returned _
+  claim (result == 3) == io.with_stdout failed _
+  claim result <= 3
+
+  // No coin is reported from a file that has a mistake, or that couldn't be read.
+  claim if result == 1 or result == 2 { io.printed() == "".bytes }
+
   input = io.reader_or_stdin(options.file?.path()).read_all() catch e {
     return io.report(2, "die-axis: {e}")
   }
