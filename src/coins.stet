@@ -29,6 +29,7 @@ pub fn Problem.message(self) -> Text {
 
 // The coins are sorted by name, so that the order of the rows doesn't show in the report.
 pub fn parse(input: [u8]) -> List<Coin> {
+  claim never panics
   claim succeeds == is_valid(input)
   claim if succeeds { are_grouped(result, entries_in(input)) }
 

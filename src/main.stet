@@ -1,4 +1,6 @@
 // die-axis [--threshold DEGREES] [FILE]
+must not panic
+
 import cli
 import io
 import system
@@ -41,6 +43,7 @@ fn main() -> u8 {
     any cli.read<Options>(_, _, _, _, _) returned options { given.threshold == options.threshold }
   }
 
+  claim cli.read<Options> called and (cli.read<Options> failed _ or run returned _)
   claim every run(_) returned code { result == code }
 
   options = cli.read<Options>("die-axis") catch e { return cli.report(e) }
@@ -48,6 +51,7 @@ fn main() -> u8 {
 }
 
 fn run(options: Options) -> u8 {
+  claim never panics
   claim never uses files except [files.read]
   claim never uses programs
   claim io.Reader.read_all.calls.size <= 1
