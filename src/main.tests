@@ -1,6 +1,7 @@
 // These tests run the real main on a simulated machine.
 import random
 import server/scenarios { CommandResult, run_command, start_command }
+import ./model { degree }
 
 const sample = """
   coin,degrees
@@ -103,32 +104,6 @@ type Step = Int where -72 <= it <= 72
 type ThresholdStep = Int where 1 <= it <= 36
 type Rows = List<(Name, Step)> where it.size > 0
 
-// Works out a coin's line by trying everything, with none of the program's code.
-fn model_line(name: Name, degrees: [Int], threshold: Int) -> Text {
-  // Cut the circle at every step, and keep the cut that leaves the readings closest together.
-  var line = List<Int>(), spread = 360
-  for cut in 0..360 by 5 {
-    unrolled = degrees.map(reading => cut + (reading - cut).floor_mod(360)).sorted()
-    width = unrolled[unrolled.size - 1] - unrolled[0]
-    if width < spread {
-      spread = width
-      line = unrolled
-    }
-  }
-
-  count = degrees.size
-  if spread >= threshold { return "{name} {count} - {spread}.00 ambiguous" }
-
-  // The line may reach into a second turn, so try the hour marks of two.
-  distances = List.filled_by(25, mark => (mark * 30 * count - line.sum()).abs())
-  least = distances.min() else panic("there are marks")
-  mark = distances.find_last_where(distance => distance == least) else panic("one is nearest")
-  tie = if distances.count(distance => distance == least) == 2 { " (tie)" } else { "" }
-  hundredths = line.sum() * 100 / count % 36_000
-  average = "{hundredths / 100}.{(hundredths % 100).zero_pad(2)}"
-  "{name} {count} {average} {spread}.00 {(mark + 11) % 12 + 1}{tie}"
-}
-
 fn as_csv(rows: [(Name, Step)]) -> Text {
   "coin,degrees\n" + rows.map(((name, step)) => "{name},{step * 5}").join("\n")
 }
@@ -140,8 +115,10 @@ test "the table matches a simple model, in any order" (
 ) with scenarios {
   var expected: List<Text> = ["coin readings average spread hour"]
   for name in Name.all {
-    degrees = rows.filter(row => row.0 == name).map(row => row.1 * 5)
-    if not degrees.is_empty() { expected.push(model_line(name, degrees, threshold * 5)) }
+    readings = rows.filter(row => row.0 == name).map(row => degree * 5 * row.1)
+    if not readings.is_empty() {
+      expected.push(model.line(name.name, readings, degree * 5 * threshold))
+    }
   }
 
   var shuffled = copy rows[..], rng = random.new(seed)
@@ -153,5 +130,45 @@ test "the table matches a simple model, in any order" (
     expect result.exit_code == 0
     expect unpadded_lines(results) == expected
     expect run_command("-t {threshold * 5}", input: as_csv(shuffled)) == result
+  })
+}
+
+type Mark = Int where 0 <= it < 24
+type Distance = i128 where 0 <= it < 89 * degree
+type Distances = List<Distance> where it.size <= 6
+
+// The readings come in pairs around an hour's mark or a halfway point, so they balance there
+// exactly. One more is on it, or off it by the twentieth place. So is the threshold from the
+// spread.
+test "the last place decides a tie and an ambiguity, as it does in the model" (
+  mark: Mark,
+  distances: Distances,
+) with scenarios {
+  center: i128 = degree * 15 * mark
+  pairs = distances.flat_map(distance => [
+    center - distance,
+    (center + distance) % (360 * degree) - 360 * degree,
+  ])
+  widest = distances.max() else 0
+  nudges: [i128] = [-1, 0, 1]
+
+  var input = "coin,degrees\n"
+  for at, nudge in nudges {
+    for reading in pairs + [center + nudge] { input.add("c{at},{model.in_full(reading)}\n") }
+  }
+
+  with_tool(() => {
+    for threshold in nudges.map(nudge => 2 * widest + nudge).filter(size => size > 0) {
+      var expected: List<Text> = ["coin readings average spread hour"]
+      for at, nudge in nudges {
+        expected.push(model.line("c{at}", pairs + [center + nudge], threshold))
+      }
+
+      result = run_command("-t {model.in_full(threshold)}", input: input)
+      (results, rules) = result.stdout.cut_text("\n\n")
+      expect result.exit_code == 0
+      expect unpadded_lines(results) == expected
+      expect rules is some(text) and text.contains(" of {model.in_short(threshold)} or more ")
+    }
   })
 }
