@@ -2,6 +2,7 @@
 import random
 import server/scenarios { CommandResult, run_command, start_command }
 import ./model { degree }
+import ./sheet { Sheet }
 
 const sample = """
   coin,degrees
@@ -169,6 +170,65 @@ test "the last place decides a tie and an ambiguity, as it does in the model" (
       expect result.exit_code == 0
       expect unpadded_lines(results) == expected
       expect rules is some(text) and text.contains(" of {model.in_short(threshold)} or more ")
+    }
+  })
+}
+
+type SheetRows = List<sheet.Row> where it.size > 0
+type Shortfall = i128 where 0 <= it < 5 * degree
+
+test "the table matches the model, however the file is written and ordered" (
+  layout: Sheet,
+  rows: SheetRows,
+  steps: ThresholdStep,
+  shortfall: Shortfall,
+  seed: u32,
+) with scenarios {
+  threshold: i128 = degree * 5 * steps - shortfall
+  var expected: List<Text> = ["coin readings average spread hour"]
+  for name in sheet.Name.all {
+    readings = rows.filter(row => row.name == name).map(row => row.reading())
+    if not readings.is_empty() { expected.push(model.line(name.printed, readings, threshold)) }
+  }
+
+  var shuffled = copy rows[..], rng = random.new(seed)
+  rng.shuffle(edit shuffled)
+
+  with_tool(() => {
+    option = "-t {model.in_short(threshold)}"
+    result = run_command(option, input: layout.header() + layout.body(rows))
+    (results, _) = result.stdout.cut_text("\n\n")
+    expect result.exit_code == 0
+    expect unpadded_lines(results) == expected
+
+    // This one has no line ending after its last row.
+    unended = layout.body(shuffled).trim_suffix("\n").trim_suffix("\r")
+    expect run_command(option, input: layout.header() + unended) == result
+  })
+}
+
+test "the first bad row is named by its line, wherever it is" (
+  layout: Sheet,
+  above: List<sheet.Row>,
+  below: List<sheet.Row>,
+) with scenarios {
+  mistakes: List<(Text, Text)> = [
+    (layout.line(" ", "1", ""), "the coin has no name"),
+    (layout.line("", "", "1.jpg"), "the coin has no name"),
+    (layout.line("a", "", ""), `the reading "" isn't a plain decimal number, such as 172.5`),
+    (layout.line("a\nb", "-360.1", ""), `the reading "-360.1" isn't between -360 and 360`),
+    ("1,1\n", "a row has a different number of cells than the header"),
+    ("1,1,1,1\n", "a row has a different number of cells than the header"),
+  ]
+
+  start = layout.header() + layout.body(above)
+  rest = layout.body(below) + layout.line("a", "north", "")
+  with_tool(() => {
+    for (row, message) in mistakes {
+      expect run_command("", input: start + row + rest) == CommandResult {
+        exit_code: 1,
+        stderr: "die-axis: line {start.count("\n") + 1}: {message}\n",
+      }
     }
   })
 }
