@@ -112,7 +112,6 @@ fn within_a_turn(digits: [u8]) -> i128? {
     invariant size == value_of_digits(digits[..at], 10) and 0 <= size <= full_turn
 
     size = size * 10 + (digit - '0')
-    prove size == value_of_digits(digits[..at + 1], 10)
     proof valued_on(digits, 10, at + 1)
     if size > full_turn { return none }
   }

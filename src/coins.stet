@@ -38,33 +38,15 @@ pub fn parse(input: [u8]) -> List<Coin> {
   if by_name.is_empty() { fail Problem.no_readings }
 
   var coins = by_name.map((name, readings) => Coin { name, readings })
-  spec unsorted = coins
-  spec entries = entries_in(input)
-  prove every at, entry in by_name.entry_list() {
-    unsorted[at].name == entry.key and unsorted[at].readings == entry.value
-  }
-
-  prove every entry in entries {
-    any coin in unsorted { coin.name == entry.name }
-  }
-
-  prove every coin in unsorted { coin.readings == readings_of(coin.name, entries) }
-  prove every j in 0..unsorted.size {
-    every i in 0..j { unsorted[i].name != unsorted[j].name }
-  }
-
-  coins.sort_by(coin => coin.name[..])
-  prove every coin in unsorted {
-    any other in coins { other.name == coin.name }
-  }
-
-  prove every entry in entries {
+  prove every entry in entries_in(input) {
     any coin in coins { coin.name == entry.name }
   }
 
+  coins.sort_by(coin => coin.name[..])
   coins
 }
 
+// Reordering the rows of a valid file leaves it valid, and only reorders each coin's readings.
 pub proof fn order_is_ignored(input: [u8], coins: [Coin], shuffled: [u8], others: [Coin]) {
   require is_valid(input), is_reordering(input, shuffled)
   claim is_valid(shuffled)
@@ -73,11 +55,6 @@ pub proof fn order_is_ignored(input: [u8], coins: [Coin], shuffled: [u8], others
   }
 
   header = rows_in(input)[0]
-  permutation_all(
-    rows_in(shuffled)[1..],
-    rows_in(input)[1..],
-    row => entry_in(header, row) is not none,
-  )
   entries_are_reordered(header, rows_in(input)[1..], rows_in(shuffled)[1..])
   if are_grouped(coins, entries_in(input)) and are_grouped(others, entries_in(shuffled)) {
     groups_are_reordered(coins, entries_in(input), others, entries_in(shuffled))

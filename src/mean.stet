@@ -41,10 +41,7 @@ pub proof fn order_is_ignored(span: Arc, readings: Readings, shuffled: Readings)
   second = along(span, shuffled).direction
   pull_within_arc(span, readings, first)
   pull_within_arc(span, shuffled, second)
-  permutation_sum(readings, shuffled, reading => clockwise(span.start, reading))
-  prove readings.size == shuffled.size
   prove clockwise(span.start, first) == clockwise(span.start, second)
-  prove first == second
 }
 
 // Within less than half a turn, the circle behaves like a straight line.

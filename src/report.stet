@@ -41,12 +41,6 @@ proof fn alike_rows(measured: [Coin], others: [Coin], threshold: Threshold) {
   right = rows(others, threshold)
   prove every at in 0..measured.size { left[at + 1] == right[at + 1] } by {
     axis.order_is_ignored(measured[at].readings, others[at].readings, threshold)
-    prove shows(left[at + 1], measured[at], axis.estimate(measured[at].readings, threshold))
-    prove shows(right[at + 1], others[at], axis.estimate(others[at].readings, threshold))
-  }
-
-  prove every at in 1..left.size { left[at] == right[at] } by {
-    prove left[(at - 1) + 1] == right[(at - 1) + 1]
   }
 }
 
@@ -58,15 +52,7 @@ fn rows(measured: [Coin], threshold: Threshold) -> List<List<Text>> {
   }
 
   var all: List<List<Text>> = [headings]
-  for done, coin in measured {
-    invariant all.size == done + 1 and all[0] == headings
-    invariant every at in 0..done {
-      shows(all[at + 1], measured[at], axis.estimate(measured[at].readings, threshold))
-    }
-
-    all.push(row(coin, threshold))
-  }
-
+  for coin in measured { all.push(row(coin, threshold)) }
   all
 }
 

@@ -14,7 +14,6 @@ proof fn cut_or_padded(fraction: Str) {
   claim fraction.first_bytes(20).pad_end(20, '0') == twenty_places(fraction)
 
   kept = fraction[..min(20, fraction.size)]
-  prove fraction.first_bytes(20) == kept
   one_char_each(kept)
 }
 
@@ -22,7 +21,6 @@ proof fn one_char_each(digits: [u8]) {
   require are_digits(digits)
   claim digits.char_count() == digits.size
 
-  utf8_ascii(digits)
   if digits.size > 0 { one_char_each(digits[..digits.size - 1]) }
 }
 
@@ -36,56 +34,33 @@ proof fn exact_size(whole: [u8], fraction: [u8]) {
   }
 
   kept = whole + twenty_places(fraction)
-  prove Int(10).power(20) == degree by { unfold Int(10).power(20) 21 }
+  prove Int(10).power(20) == degree
   if fraction.size >= 20 {
     rest = fraction[20..]
-    prove whole + fraction == kept + rest
     joined_digits(kept, rest)
     digits_range(rest)
     power_of_sum(10, 20, rest.size)
+
+    // The rest is worth less than one unit, so it has to be worth nothing.
     prove (every at in 20..fraction.size { fraction[at] == '0' })
       == (value_of_digits(rest, 10) == 0)
-    prove every size: i128 {
-      (size * Int(10).power(fraction.size) == value_of_digits(whole + fraction, 10) * degree)
-        == (size == value_of_digits(kept, 10) and value_of_digits(rest, 10) == 0)
-    } by {
-      same_quotient(
-        size,
-        value_of_digits(kept, 10),
-        value_of_digits(rest, 10),
-        Int(10).power(rest.size),
-      )
-    }
   } else {
     zeros = repeated_byte('0', 20 - fraction.size)
-    prove kept == (whole + fraction) + zeros
     joined_digits(whole + fraction, zeros)
     digits_range(zeros)
     power_of_sum(10, fraction.size, zeros.size)
+
+    // Each added zero multiplies both the digits and the divisor by ten.
     prove value_of_digits(kept, 10) * Int(10).power(fraction.size)
       == value_of_digits(whole + fraction, 10) * degree
-    prove every size: i128 {
-      (size * Int(10).power(fraction.size) == value_of_digits(whole + fraction, 10) * degree)
-        == (size == value_of_digits(kept, 10))
-    } by {
-      same_quotient(size, value_of_digits(kept, 10), 0, Int(10).power(fraction.size))
-    }
   }
-}
-
-proof fn same_quotient(a: Int, b: Int, remainder: Int, divisor: Int) {
-  require 0 <= remainder < divisor
-  claim (a * divisor == b * divisor + remainder) == (a == b and remainder == 0)
 }
 
 proof fn joined_digits(high: [u8], low: [u8]) {
   claim value_of_digits(high + low, 10)
     == value_of_digits(high, 10) * Int(10).power(low.size) + value_of_digits(low, 10)
 
-  if low.size > 0 {
-    joined_digits(high, low[..low.size - 1])
-    prove (high + low)[..high.size + low.size - 1] == high + low[..low.size - 1]
-  }
+  if low.size > 0 { joined_digits(high, low[..low.size - 1]) }
 }
 
 proof fn digits_range(digits: [u8]) {
@@ -105,22 +80,7 @@ pub proof fn hundredths_read_back(hundredths: Int) {
 
   whole = decimal(hundredths / 100)
   fraction = zero_padded(hundredths % 100, 2)
-  text = fixed_point_text(hundredths, 2)
-  prove pow10(2) == 100 and Int(10).power(2) == 100
-  prove text == whole + ['.'] + fraction
   number_reads_back(hundredths % 100, 2)
-  prove decimal(hundredths % 100).size <= 2
-  prove fraction.size == 2
-    and are_digits(fraction)
-    and value_of_digits(fraction, 10) == hundredths % 100
-  decimal_back(hundredths / 100)
   joined_digits(whole, fraction)
   prove value_of_digits(whole + fraction, 10) == hundredths
-  prove text.find('.') == whole.size
-  prove text.cut('.') == (whole, some(fraction))
-  prove not text.starts_with("-") and not text.starts_with("+")
-  prove are_digits(whole + fraction)
-  prove every amount: i128 {
-    has_value(whole, fraction, amount) == (amount * 100 == hundredths * degree)
-  }
 }

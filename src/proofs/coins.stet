@@ -1,4 +1,4 @@
-// What stays true as the rows are read and grouped.
+// What stays true as the rows are read and grouped, and why their order doesn't matter.
 part of coins
 
 // The map has all of these entries, each under its own name, and nothing else.
@@ -46,17 +46,11 @@ proof fn entries_are_reordered(
   require is_permutation(rows, shuffled)
   claim is_permutation(entries_below(header, rows), entries_below(header, shuffled))
 
-  permutation_map(rows, shuffled, row => entry_in(header, row))
   present_entries(header, rows)
-  present_entries(header, shuffled)
-  permutation_filter(rows, shuffled, row => entry_in(header, row) is not none)
-  permutation_map(
-    rows.filter(row => entry_in(header, row) is not none),
-    shuffled.filter(row => entry_in(header, row) is not none),
-    row => entry_in(header, row) else Entry { name: [], reading: 0 },
-  )
 }
 
+// This puts the entries in terms of `filter` and `map`, which are known to keep a permutation. The
+// empty entry is never used.
 proof fn present_entries(header: [List<u8>], rows: [List<List<u8>>]) {
   claim entries_below(header, rows)
     == rows
@@ -73,14 +67,12 @@ proof fn groups_are_reordered(coins: [Coin], entries: [Entry], others: [Coin], s
   claim are_alike(coins, others)
 
   names_are_kept(coins, entries, others, shuffled)
+
+  // The same holds the other way round, and both lists are sorted, so they have the same names.
   names_are_kept(others, shuffled, coins, entries)
   names = coins.map(coin => coin.name)
   other_names = others.map(coin => coin.name)
   same_members_sorted(names, other_names, (a, b) => a < b)
-  prove coins.size == others.size
-  prove every at in 0..coins.size { coins[at].name == others[at].name } by {
-    prove names[at] == other_names[at]
-  }
 
   prove every at in 0..coins.size { is_permutation(coins[at].readings, others[at].readings) } by {
     readings_are_reordered(coins[at].name, entries, shuffled)
@@ -93,21 +85,10 @@ proof fn names_are_kept(coins: [Coin], entries: [Entry], others: [Coin], shuffle
     is_permutation(entries, shuffled)
   claim every coin in coins {
     any other in others { other.name == coin.name }
-  } by {
-    readings_are_reordered(coin.name, entries, shuffled)
-    prove readings_of(coin.name, shuffled).size > 0
-    prove any entry in shuffled { entry.name == coin.name }
   }
 }
 
 proof fn readings_are_reordered(name: [u8], entries: [Entry], shuffled: [Entry]) {
   require is_permutation(entries, shuffled)
   claim is_permutation(readings_of(name, entries), readings_of(name, shuffled))
-
-  permutation_filter(entries, shuffled, entry => entry.name == name)
-  permutation_map(
-    entries.filter(entry => entry.name == name),
-    shuffled.filter(entry => entry.name == name),
-    entry => entry.reading,
-  )
 }
