@@ -10,6 +10,9 @@
   likely 180.0 without its point than five turns. Readings from -360 to 360 are accepted.
 - **Should an ambiguous coin show an average?** It shows none, since the average of opposite
   readings points where no photograph did.
+- **Should names that only look alike be one coin?** Invisible characters and special spaces are
+  evened out, but a Greek `Α` and a Latin `A`, or one space and two, still make two coins. An
+  upside-down photograph under the second name then gets an hour of its own.
 
 ## Rules that must always hold
 1. The average lies among my readings on the circle: 359 and 1 give twelve o'clock, never six.
@@ -27,6 +30,7 @@
   and whether an accent was typed as one character or two, don't.
 - A soft hyphen, a text direction mark, a zero-width space, a word joiner or a byte-order mark is
   dropped from a name, since it can't be seen. A name with nothing but blanks left is no name.
+- A no-break, thin or other special space in a name counts as a plain space.
 - The two headings may be in any case and any position, but each has to appear just once.
 - Blank rows are skipped. Any other row needs a name, a reading and as many cells as the first.
 - A negative reading is counterclockwise, and 360 is the same as 0.

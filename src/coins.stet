@@ -144,16 +144,19 @@ const invisible: [Char] = [
 // A difference that can't be seen mustn't split a coin in two, since each half would get an hour
 // even if they point in opposite directions.
 fn name_in(cell: Str) -> Text? {
-  name = unicode.nfc(unicode.trim(without_invisible(cell)))
+  name = unicode.nfc(unicode.trim(as_seen(cell)))
   if name.is_blank() { none } else { name }
 }
 
-fn without_invisible(text: Str) -> Text {
+// Drops the invisible characters, and turns a space such as a no-break one into a plain one.
+fn as_seen(text: Str) -> Text {
   if text.is_ascii() { return text }
 
   var visible = ""
   for char in text.chars {
-    if not invisible.has(char) { visible.push_char(char) }
+    if invisible.has(char) { continue }
+    is_special_space = char.is_space() and char.utf8_size() > 1
+    visible.push_char(if is_special_space { ' ' } else { char })
   }
 
   visible

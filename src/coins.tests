@@ -33,6 +33,11 @@ test "an invisible character doesn't tell names apart, wherever it is" {
     == [coin("Nîmes", [1, 2])]
 }
 
+test "a no-break or a thin space in a name is a plain one" {
+  space = each("\u{a0}", "\u{2009}", "\u{202f}", "\u{3000}")
+  expect parse("coin,degrees\nRIC 4,1\nRIC{space}4,2") == [coin("RIC 4", [1, 2])]
+}
+
 test "a joiner is kept, since it changes how some scripts are spelled" {
   expect parse("coin,degrees\nab,1\na\u{200c}b,2") == [coin("ab", [1]), coin("a\u{200c}b", [2])]
 }
