@@ -72,6 +72,15 @@ test "a file that isn't a list of readings is refused" {
   expect parse([0xff]) fails :not_utf8
 }
 
+test "each other refusal says what's wrong" {
+  expect problem_with([0xff]) == "the input isn't UTF-8 text"
+  expect problem_with("coin,degrees\n") == "the input has no readings"
+  expect problem_with("a,1")
+    == "the first row has to name these two columns, once each: coin,degrees"
+  expect problem_with("coin,degrees\na,0.000000000000000000001")
+    == `line 2: the reading "0.000000000000000000001" has more than 20 decimal places`
+}
+
 // Changes one byte of a valid input, or truncates the input there.
 test "damaged input doesn't crash or hang the reader" (position: u16, new_byte: u8?) {
   var input = copy "coin,photo,degrees\r\n\"a,\"\"é\",1,-12.5\n,,\nb,2,360\n".bytes
