@@ -84,6 +84,17 @@ test "an invisible character in a name can't hide an upside-down photograph" wit
   })
 }
 
+test "ditto marks can't hide an upside-down photograph" with scenarios {
+  input =
+    each("coin,degrees\na,0\n\",180\n\",2\n", "coin,degrees,note\na,0,worn\na,2,\"\na,180,\"\n")
+
+  with_tool(() => {
+    result = run_command("", input: input)
+    expect result.stdout == "" and result.exit_code == 1
+    expect result.stderr.starts_with("die-axis: line 3: ")
+  })
+}
+
 test "a missing file is named" with scenarios {
   with_tool(() => {
     expect run_command("x")
