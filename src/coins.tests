@@ -81,6 +81,41 @@ test "each other refusal says what's wrong" {
     == `line 2: the reading "0.000000000000000000001" has more than 20 decimal places`
 }
 
+// How a cell might be typed by hand. Only the first two are quoted correctly.
+table Typing | pattern: Str {
+  plain      | `_`
+  quoted     | `"_"`
+  ditto      | `"`
+  unclosed   | `"_`
+  unopened   | `_"`
+}
+
+// A slip in one column of a line, which has a name, a reading and a note.
+type Column = Int where 0 <= it < 3
+type Typings = List<Typing> where 2 <= it.size <= 6
+
+test "each line's reading is counted or the file is refused, wherever quotes stray" (
+  typings: Typings,
+  column: Column,
+  other_column: Column,
+  is_moved: [Bool; 6],
+) {
+  var input = ""
+  for at, typing in typings {
+    var cells: List<Text> = if at == 0 { ["coin", "degrees", "note"] } else { ["a", "{at}", "x"] }
+    edit cell = cells[if is_moved[at] { other_column } else { column }]
+    cell = typing.pattern.replace("_", cell)
+    input.add(cells.join(",") + "\n")
+  }
+
+  measured = parse(input) catch _ {
+    expect typings.any(typing => typing is not :plain | :quoted)
+    return
+  }
+
+  expect measured == [coin("a", List.filled_by(typings.size - 1, at => at + 1))]
+}
+
 // Changes one byte of a valid input, or truncates the input there.
 test "damaged input doesn't crash or hang the reader" (position: u16, new_byte: u8?) {
   var input = copy "coin,photo,degrees\r\n\"a,\"\"é\",1,-12.5\n,,\nb,2,360\n".bytes
