@@ -13,6 +13,9 @@
 - **Should names that only look alike be one coin?** Invisible characters and special spaces are
   evened out, but a Greek `Α` and a Latin `A`, or one space and two, still make two coins. An
   upside-down photograph under the second name then gets an hour of its own.
+- **Should a note be allowed both a comma and a line break?** It's refused, even if it's quoted
+  correctly, since it can't be told from a row that's lost between two ditto marks. Allowing it in
+  the ignored columns would let ditto marks there drop a reading silently.
 
 ## Rules that must always hold
 1. The average lies among my readings on the circle: 359 and 1 give twelve o'clock, never six.

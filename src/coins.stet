@@ -13,6 +13,7 @@ pub type Problem =
   | no_readings
   | bad_header
   | bad_csv(csv.ParseError)
+  | joined_lines(line: Size)
   | no_name(line: Size)
   | bad_reading(line: Size, cell: Text, reason: angle.ParseError)
 
@@ -22,6 +23,8 @@ pub fn Problem.message(self) -> Text {
     :no_readings => "the input has no readings"
     :bad_header => "the first row has to name these two columns, once each: coin,degrees"
     :bad_csv(error) => "line {error.line}: {error.kind.message()}"
+    :joined_lines(line) =>
+      "line {line}: a cell has both a comma and a line break, so a stray quote may be hiding a row"
     :no_name(line) => "line {line}: the coin has no name"
     :bad_reading(line, cell, reason) => "line {line}: the reading \"{cell}\" {reason.message}"
   }
@@ -72,7 +75,7 @@ fn readings_by_name(text: Str) -> Map<Text, List<Angle>> {
   spec body = filled_rows(rows.remaining())
   prove rows_in(text) == [header] + body
   prove rows_in(text)[0] == header and rows_in(text)[1..] == body
-  columns = find_columns(rows.row)
+  columns = find_columns(rows.row, rows.line)
 
   var by_name = Map<Text, List<Angle>>()
   spec var done: List<List<List<u8>>> = []
@@ -105,10 +108,11 @@ type Columns { count: Size, name: Size, degrees: Size, header: ProofOnly<List<Li
   claim @count == @header.size
   claim column_of(@header, "coin") == @name and column_of(@header, "degrees") == @degrees
 
-fn find_columns(header: [Text]) -> Columns {
+fn find_columns(header: [Text], line: Size) -> Columns {
   claim succeeds == is_header(cells(header))
   claim if succeeds { result.header == cells(header) }
 
+  refuse_joined_lines(header, line)
   headings = header.map(heading => heading_in(heading))
   prove cells(headings) == cells(header).map(cell => heading_of(cell))
   Columns {
@@ -127,12 +131,21 @@ fn read_row(row: [Text], line: Size, columns: Columns) -> (Text, Angle) {
     entry_in(columns.header, cells(row)) == Entry { name: result.0, reading: result.1 }
   }
 
+  refuse_joined_lines(row, line)
   if row.size != columns.count { fail csv.ParseError { line, kind: :wrong_cell_count } }
 
   name = name_in(row[columns.name]) else fail Problem.no_name(line)
   cell = unicode.trim(row[columns.degrees])
   reading = angle.parse(cell) catch reason { fail Problem.bad_reading(line, cell, reason) }
   (name, reading)
+}
+
+// CSV makes one cell of all that's between two stray quotes, such as ditto marks, and the readings
+// there would be lost. Such a cell has a row's commas in it, as well as its line break.
+fn refuse_joined_lines(row: [Text], line: Size) {
+  claim fails == may_hide_a_row(cells(row))
+
+  if row.any(cell => cell.has('\n') and cell.has(',')) { fail Problem.joined_lines(line) }
 }
 
 // Names that are pasted from elsewhere bring these along: a soft hyphen, the marks of text

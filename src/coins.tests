@@ -65,6 +65,12 @@ test "a decimal comma or a missing cell isn't taken for a reading" {
   })
 }
 
+test "a cell may have a comma or a line break, but not both, even in the header" {
+  expect parse("coin,degrees,note\n\"a,b\",1,\"worn\nretaken\"") == [coin("a,b", [1])]
+  expect parse("coin,degrees,note\na,1,\"worn,\nretaken\"") fails :joined_lines(2)
+  expect parse("\ncoin,degrees,\"note\na,180,x\"\na,0,x") fails :joined_lines(2)
+}
+
 test "a file that isn't a list of readings is refused" {
   expect parse(each("", " \n", "coin,degrees\n")) fails :no_readings
   expect parse(each("a,1\n", "coin,radians\na,1", "coin;degrees\na;1")) fails :bad_header

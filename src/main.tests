@@ -228,6 +228,10 @@ test "the first bad row is named by its line, wherever it is" (
     (layout.line("", "", "1.jpg"), "the coin has no name"),
     (layout.line("a", "", ""), `the reading "" isn't a plain decimal number, such as 172.5`),
     (layout.line("a\nb", "-360.1", ""), `the reading "-360.1" isn't between -360 and 360`),
+    (
+      layout.line("a", "1", "x\r\n10,180,180\n"),
+      "a cell has both a comma and a line break, so a stray quote may be hiding a row",
+    ),
     ("1,1\n", "a row has a different number of cells than the header"),
     ("1,1,1,1\n", "a row has a different number of cells than the header"),
   ]

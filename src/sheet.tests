@@ -18,7 +18,7 @@ table Note | text: Str {
   empty    | ""
   number   | "180"
   commas   | "1,2,\"3\""
-  row      | "x\r\n10,180,180\n"
+  lines    | "x\r\n180\n"
 }
 
 table Gap | lines: Str {
