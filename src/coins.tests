@@ -43,7 +43,7 @@ test "a joiner is kept, since it changes how some scripts are spelled" {
 }
 
 test "a name that can't be seen is no name" {
-  name = each("\u{200b}", "\u{200e} ", "\u{200d}")
+  name = each("\u{200b}", "\u{200e} ", "\u{200d}", "\u{fe0f}", "\u{3164}")
   expect parse("coin,degrees\n{name},1") fails :no_name(2)
 }
 

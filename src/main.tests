@@ -77,7 +77,18 @@ test "a bad row stops the run before any coin is reported" with scenarios {
 }
 
 test "an invisible character in a name can't hide an upside-down photograph" with scenarios {
-  name = each("\u{feff}RIC 4", "RIC 4\u{200b} ", "RIC\u{200e} 4", "RIC\u{a0}4")
+  name = each(
+    "\u{feff}RIC 4",
+    "RIC 4\u{200b} ",
+    "RIC\u{200e} 4",
+    "RIC\u{a0}4",
+    "RIC 4\u{fe0f}",
+    "RIC 4\u{200d}",
+    "\u{202a}RIC 4\u{202c}",
+    "RIC\t4",
+    "RIC \u{a0}4",
+  )
+
   with_tool(() => {
     lines = unpadded_lines(run_command("", input: "coin,degrees\nRIC 4,0\n{name},180\n").stdout)
     expect lines[1..3] == ["RIC 4 2 - 180.00 ambiguous", ""]
