@@ -10,9 +10,10 @@
   likely 180.0 without its point than five turns. Readings from -360 to 360 are accepted.
 - **Should an ambiguous coin show an average?** It shows none, since the average of opposite
   readings points where no photograph did.
-- **Should names that only look alike be one coin?** Invisible characters and special spaces are
-  evened out, but a Greek `Α` and a Latin `A`, or one space and two, still make two coins. An
-  upside-down photograph under the second name then gets an hour of its own.
+- **Should names that only look alike be one coin?** Invisible characters and spaces are evened
+  out, but a Greek `Α` and a Latin `A`, or `Denarius` and `denarius`, still make two coins. An
+  upside-down photograph under the second name then gets an hour of its own. Merging them could
+  mix up two real catalog entries. The other choice is to refuse a file that has both.
 - **Should a note be allowed both a comma and a line break?** It's refused, even if it's quoted
   correctly, since it can't be told from a row that's lost between two ditto marks. Allowing it in
   the ignored columns would let ditto marks there drop a reading silently.
@@ -31,9 +32,11 @@
 - Coins are listed by name, character by character, so `Z` comes before `a`, and `10` before `2`.
 - Case matters in a coin's name, since `12a` and `12A` may be two catalog entries. Spaces around it,
   and whether an accent was typed as one character or two, don't.
-- A soft hyphen, a text direction mark, a zero-width space, a word joiner or a byte-order mark is
-  dropped from a name, since it can't be seen. A name with nothing but blanks left is no name.
-- A no-break, thin or other special space in a name counts as a plain space.
+- Control characters, and those that Unicode calls ignorable, are dropped from a name or a heading,
+  since they can't be seen. They include soft hyphens, direction marks, variation selectors and
+  joiners, so a Persian or Indic name is printed without its joiners. A name with nothing left is no
+  name.
+- Any run of spaces, tabs or line breaks in a name counts as one plain space.
 - The two headings may be in any case and any position, but each has to appear just once.
 - Blank rows are skipped. Any other row needs a name, a reading and as many cells as the first.
 - A negative reading is counterclockwise, and 360 is the same as 0.
@@ -43,4 +46,3 @@
   readings.
 - A coin with one reading gets an hour, and a spread of 0.
 - Scattered readings, such as 0, 120 and 240, are ambiguous too, though no two are opposite.
-- A control character in a name is printed as U+FFFD.

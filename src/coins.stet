@@ -123,7 +123,7 @@ fn find_columns(header: [Text], line: Size) -> Columns {
   }
 }
 
-fn heading_in(cell: Str) -> Text { unicode.trim(cell).lower_ascii() }
+fn heading_in(cell: Str) -> Text { as_seen(cell).lower_ascii() }
 
 fn read_row(row: [Text], line: Size, columns: Columns) -> (Text, Angle) {
   claim succeeds == (entry_in(columns.header, cells(row)) is not none)
@@ -148,31 +148,31 @@ fn refuse_joined_lines(row: [Text], line: Size) {
   if row.any(cell => cell.has('\n') and cell.has(',')) { fail Problem.joined_lines(line) }
 }
 
-// Names that are pasted from elsewhere bring these along: a soft hyphen, the marks of text
-// direction, and spaces with no width. Joiners aren't among them, since they change a spelling.
-const invisible: [Char] = [
-  '\u{ad}', '\u{61c}', '\u{200b}', '\u{200e}', '\u{200f}', '\u{2060}', '\u{feff}',
-]
-
 // A difference that can't be seen mustn't split a coin in two, since each half would get an hour
 // even if they point in opposite directions.
 fn name_in(cell: Str) -> Text? {
-  name = unicode.nfc(unicode.trim(as_seen(cell)))
-  if name.is_blank() { none } else { name }
+  name = unicode.nfc(as_seen(cell))
+  if name.is_empty() { none } else { name }
 }
 
-// Drops the invisible characters, and turns a space such as a no-break one into a plain one.
+// Keeps the visible characters, with one plain space wherever there was whitespace between them.
 fn as_seen(text: Str) -> Text {
-  if text.is_ascii() { return text }
-
-  var visible = ""
+  var visible = "", is_after_space = false
   for char in text.chars {
-    if invisible.has(char) { continue }
-    is_special_space = char.is_space() and char.utf8_size() > 1
-    visible.push_char(if is_special_space { ' ' } else { char })
+    if char.is_space() {
+      is_after_space = true
+    } else if not is_invisible(char) {
+      if is_after_space and not visible.is_empty() { visible.push(' ') }
+      visible.push_char(char)
+      is_after_space = false
+    }
   }
 
   visible
+}
+
+fn is_invisible(char: Char) -> Bool {
+  unicode.is_default_ignorable(char) or unicode.category(char) is :control
 }
 
 // Skips blank rows, which may be a line of spaces, or of commas if a spreadsheet saved it.

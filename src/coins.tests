@@ -38,8 +38,8 @@ test "a no-break or a thin space in a name is a plain one" {
   expect parse("coin,degrees\nRIC 4,1\nRIC{space}4,2") == [coin("RIC 4", [1, 2])]
 }
 
-test "a joiner is kept, since it changes how some scripts are spelled" {
-  expect parse("coin,degrees\nab,1\na\u{200c}b,2") == [coin("ab", [1]), coin("a\u{200c}b", [2])]
+test "a joiner doesn't tell names apart" {
+  expect parse("coin,degrees\nab,1\na\u{200c}b,2") == [coin("ab", [1, 2])]
 }
 
 test "a name that can't be seen is no name" {

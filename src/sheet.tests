@@ -9,7 +9,7 @@ pub table Name | printed: Str   | typed: Str     | retyped: Str {
   two          | "2"            | "2"            | "\u{feff}2"
   accented     | "N\u{ee}mes"   | "N\u{ee}mes"   | "Ni\u{302}mes"
   quoted       | "RIC \"4\", 2" | "RIC \"4\", 2" | "RIC\u{200e} \"4\", 2 "
-  broken       | "a\u{fffd}b"   | "a\nb"         | "a\nb\n"
+  broken       | "a b"          | "a\nb"         | "a\r\nb\n"
   heading      | "coin"         | "coin"         | "coin "
 }
 
