@@ -22,3 +22,14 @@ awk 'BEGIN {
 }' > many_coins
 "$PROGRAM" many_coins > out
 test "$(grep -Ec '^c[0-9]+ +5 +0\.00 +4\.00 +12$' out)" = 200000
+
+# One long name doesn't pad every other row out to its width.
+awk 'BEGIN {
+  print "coin,degrees"
+  for (i = 0; i < 10000; i++) printf "x"
+  print ",90"
+  for (i = 0; i < 10000; i++) print "c" i ",90"
+}' > long_name
+"$PROGRAM" long_name > out
+test "$(wc -c < out)" -lt 1000000 || { echo "the report has $(wc -c < out) bytes"; exit 1; }
+test "$(grep -Ec '^(x+|c[0-9]+) +1 +90\.00 +0\.00 +3$' out)" = 10001
