@@ -32,3 +32,21 @@ test "a name can't add a row or control the terminal" {
   expect write([Coin { name: "a\nb\u{1b}", readings: [0] }], threshold)
     .contains("a\u{fffd}b\u{fffd}")
 }
+
+type Length = Int where 1 <= it <= 2000
+type Lengths = List<Length> where it.size <= 8
+
+test "a coin's line has its cells, and little else, however long the other names are" (
+  lengths: Lengths,
+) {
+  letter = each("x", "\u{9322}")  // The second is two columns wide.
+  measured = lengths.map(length => Coin { name: letter.repeat(length), readings: [0] })
+  lines = write(measured, threshold).lines()
+  expect lines[0].words().list() == ["coin", "readings", "average", "spread", "hour"]
+  for at, coin in measured {
+    expect lines[at + 1].words().list() == [coin.name, "1", "0.00", "0.00", "12"]
+    expect lines[at + 1].size - coin.name.size < 500
+  }
+
+  expect lines[measured.size + 1] == ""
+}
