@@ -46,3 +46,4 @@
   readings.
 - A coin with one reading gets an hour, and a spread of 0.
 - Scattered readings, such as 0, 120 and 240, are ambiguous too, though no two are opposite.
+- If a name has over 200 characters, the columns aren't lined up, and cells are two spaces apart.

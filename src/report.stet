@@ -9,16 +9,31 @@ type Degrees = Decimal(2)
 
 const hundredth: i128 = angle.degree / 100
 const headings: List<Text> = ["coin", "readings", "average", "spread", "hour"]
+const alignments: [unicode.Align] = [:left, :right, :right, :right, :left]
+
+// A table with a longer name than this is too wide for a screen, even if it's lined up.
+const max_aligned_chars = 200
 
 pub fn write(measured: [Coin], threshold: Threshold) -> Text {
   // The report is the whole table, and then the rules.
-  claim any unicode.format_table(cells, _) returned lines {
+  claim any laid_out(cells) returned lines {
     cells == rows(measured, threshold) and result == lines + "\n" + legend(threshold)
   }
 
-  unicode.format_table(rows(measured, threshold), [:left, :right, :right, :right, :left])
-    + "\n"
-    + legend(threshold)
+  laid_out(rows(measured, threshold)) + "\n" + legend(threshold)
+}
+
+// Padding every row to one very long name would take far more memory than the file does.
+fn laid_out(cells: [List<Text>]) -> Text {
+  // Either way, every row is printed, once and in order.
+  claim result == unicode.format_table(cells, alignments)
+    or result == cells.map(line => unicode.format_table([line], alignments)).join("")
+
+  if cells.all(line => line.all(cell => cell.char_count() <= max_aligned_chars)) {
+    unicode.format_table(cells, alignments)
+  } else {
+    cells.map(line => unicode.format_table([line], alignments)).join("")
+  }
 }
 
 // If a file is accepted, so is any reordering of its rows, and the report is the same.

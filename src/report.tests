@@ -50,3 +50,11 @@ test "a coin's line has its cells, and little else, however long the other names
 
   expect lines[measured.size + 1] == ""
 }
+
+test "the columns are lined up unless a name has over 200 characters" {
+  short = Coin { name: "a", readings: [0] }
+  widest = write([short, Coin { name: "é".repeat(200), readings: [0] }], threshold)
+  too_wide = write([short, Coin { name: "é".repeat(201), readings: [0] }], threshold)
+  expect widest.lines()[1] == "a".pad_end(200) + "         1     0.00    0.00  12"
+  expect too_wide.lines()[1] == "a  1  0.00  0.00  12"
+}
