@@ -123,7 +123,13 @@ fn find_columns(header: [Text], line: Size) -> Columns {
   }
 }
 
-fn heading_in(cell: Str) -> Text { as_seen(cell).lower_ascii() }
+fn heading_in(cell: Str) -> Text {
+  // The claims about a file call this, and assume that it returns.
+  claim never panics
+  claim terminates
+
+  as_seen(cell).lower_ascii()
+}
 
 fn read_row(row: [Text], line: Size, columns: Columns) -> (Text, Angle) {
   claim succeeds == (entry_in(columns.header, cells(row)) is not none)
