@@ -40,11 +40,17 @@ ThresholdOption is FromText {
 
 fn main() -> u8 {
   claim before run(given) {
-    any cli.read<Options>(_, _, _, _, _) returned options { given.threshold == options.threshold }
+    any cli.read<Options>(_, _, _, _, _) returned options { identical(given, options) }
   }
 
   claim cli.read<Options> called and (cli.read<Options> failed _ or run returned _)
   claim every run(_) returned code { result == code }
+
+  // Nothing is printed but by one run, or else by the options' own help and refusals.
+  claim run.calls.size <= 1
+  claim if run called { cli.report never called }
+  claim never uses Console except [run, cli.read, cli.report]
+  claim never uses Stdout except [run, cli.read, cli.report]
 
   options = cli.read<Options>("die-axis") catch e { return cli.report(e) }
   run(options)
@@ -56,6 +62,12 @@ fn run(options: Options) -> u8 {
   claim never uses programs
   claim io.Reader.read_all.calls.size <= 1
 
+  // What's read is the file that was named, or else standard input.
+  claim before io.reader_or_stdin(path) { identical(path, options.file?.path()) }
+  claim before io.Reader.read_all(reader, _) {
+    any io.reader_or_stdin(_) returned opened { identical(reader, opened) }
+  }
+
   // Success means that the whole report on the input was printed, and nothing else.
   claim if result == 0 {
     any io.Reader.read_all(_, _) returned input {
@@ -66,6 +78,7 @@ fn run(options: Options) -> u8 {
   // Each other exit code has one cause.
   claim (result == 1) == any io.Reader.read_all(_, _) returned input { not coins.is_valid(input) }
   claim (result == 2) == not io.Reader.read_all returned _
+  claim (result == 2) == (io.reader_or_stdin failed _ or io.Reader.read_all failed _)
   claim (result == 3) == io.with_stdout failed _
   claim result <= 3
 
