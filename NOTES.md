@@ -5,7 +5,8 @@
   the ordinary mean along the shortest arc that holds the readings, because that can be worked out
   exactly, so a tie is really a tie. Statistics packages usually add unit vectors instead. The two
   nearly agree on close readings, and differ on scattered ones: 0, 0 and 90 give 30 here, and 26.57
-  there.
+  there. That can change the hour: four readings of 0 and one of 149 give 29.8 and one o'clock here,
+  and 9.3 and twelve there.
 - **Is a reading beyond one turn a mistake?** The program takes it for one, since 1800 is more
   likely 180.0 without its point than five turns. Readings from -360 to 360 are accepted.
 - **Should an ambiguous coin show an average?** It shows none, since the average of opposite

@@ -2,7 +2,7 @@
 
 part proofs/angle
 
-// Twenty places hold every digit of a float that another program printed without an exponent, and
+// Twenty places hold every digit of a float from 0.0001 up, as another program would print it, and
 // leave room in an i128 for the sum of any list of angles.
 pub const max_places = 20
 pub const degree: i128 = 100_000_000_000_000_000_000
