@@ -88,6 +88,11 @@ test "a cell may have a comma or a line break, but not both, even in the header"
   expect parse("\ncoin,degrees,\"note\na,180,x\"\na,0,x") fails :joined_lines(2)
 }
 
+test "stray quotes can't join lines where they meet, with no comma between them" {
+  expect parse("coin,degrees,\"note\n\",1,x\na,2,\"\na\",3,x\n") fails :joined_lines(1)
+  expect parse("coin,degrees,note\n\"a,1\",\"\n7\",\"180,x\"\n") fails :joined_lines(2)
+}
+
 test "an invisible character in a heading doesn't hide its column" {
   expect parse("coin\u{200e},degrees\na,1") == [coin("a", [1])]
   expect parse("coin,degrees,degrees\u{200b}\na,0,180") fails :bad_header
