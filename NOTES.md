@@ -15,7 +15,7 @@
   out, but a Greek `Α` and a Latin `A`, or `Denarius` and `denarius`, still make two coins. An
   upside-down photograph under the second name then gets an hour of its own. Merging them could
   mix up two real catalog entries. The other choice is to refuse a file that has both.
-- **Should a note be allowed both a comma and a line break?** It's refused, even if it's quoted
+- **Should a note be allowed to run over several lines?** It's refused, even if it's quoted
   correctly, since it can't be told from a row that's lost between two ditto marks. Allowing it in
   the ignored columns would let ditto marks there drop a reading silently.
 
@@ -37,7 +37,7 @@
   since they can't be seen. They include soft hyphens, direction marks, variation selectors and
   joiners, so a Persian or Indic name is printed without its joiners. A name with nothing left is no
   name.
-- Any run of spaces, tabs or line breaks in a name counts as one plain space.
+- Any run of spaces or tabs in a name, including no-break and thin spaces, counts as one plain space.
 - The two headings may be in any case and any position, but each has to appear just once.
 - Blank rows are skipped. Any other row needs a name, a reading and as many cells as the first.
 - A negative reading is counterclockwise, and 360 is the same as 0.

@@ -24,7 +24,7 @@ pub fn Problem.message(self) -> Text {
     :bad_header => "the first row has to name these two columns, once each: coin,degrees"
     :bad_csv(error) => "line {error.line}: {error.kind.message()}"
     :joined_lines(line) =>
-      "line {line}: a cell has both a comma and a line break, so a stray quote may be hiding a row"
+      "line {line}: a quote isn't closed on this line, and each row has to be one line"
     :no_name(line) => "line {line}: the coin has no name"
     :bad_reading(line, cell, reason) => "line {line}: the reading \"{cell}\" {reason.message}"
   }
@@ -147,11 +147,11 @@ fn read_row(row: [Text], line: Size, columns: Columns) -> (Text, Angle) {
 }
 
 // CSV makes one cell of all that's between two stray quotes, such as ditto marks, and the readings
-// there would be lost. Such a cell has a row's commas in it, as well as its line break.
+// there would be lost. Nothing tells that from a note of several lines, so those are refused too.
 fn refuse_joined_lines(row: [Text], line: Size) {
-  claim fails == may_hide_a_row(cells(row))
+  claim fails == has_line_break(cells(row))
 
-  if row.any(cell => cell.has('\n') and cell.has(',')) { fail Problem.joined_lines(line) }
+  if row.any(cell => cell.has('\n')) { fail Problem.joined_lines(line) }
 }
 
 // A difference that can't be seen mustn't split a coin in two, since each half would get an hour

@@ -82,8 +82,9 @@ test "a decimal comma or a missing cell isn't taken for a reading" {
   })
 }
 
-test "a cell may have a comma or a line break, but not both, even in the header" {
-  expect parse("coin,degrees,note\n\"a,b\",1,\"worn\nretaken\"") == [coin("a,b", [1])]
+test "a cell may have a comma, but not a line break, even in the header" {
+  expect parse("coin,degrees,note\n\"a,b\",1,\"worn, retaken\"") == [coin("a,b", [1])]
+  expect parse("coin,degrees,note\n\"a,b\",1,\"worn\nretaken\"") fails :joined_lines(2)
   expect parse("coin,degrees,note\na,1,\"worn,\nretaken\"") fails :joined_lines(2)
   expect parse("\ncoin,degrees,\"note\na,180,x\"\na,0,x") fails :joined_lines(2)
 }

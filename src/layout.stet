@@ -70,11 +70,11 @@ spec fn is_blank_row(row: [List<u8>]) -> Bool {
 spec fn is_header(row: [List<u8>]) -> Bool {
   column_of(row, "coin") is not none
     and column_of(row, "degrees") is not none
-    and not may_hide_a_row(row)
+    and not has_line_break(row)
 }
 
-spec fn may_hide_a_row(row: [List<u8>]) -> Bool {
-  any cell in row { cell.has('\n') and cell.has(',') }
+spec fn has_line_break(row: [List<u8>]) -> Bool {
+  any cell in row { cell.has('\n') }
 }
 
 // The column that has this heading, if just one does.
@@ -91,7 +91,7 @@ spec fn entries_below(header: [List<u8>], rows: [List<List<u8>>]) -> [Entry] {
 }
 
 spec fn entry_in(header: [List<u8>], row: [List<u8>]) -> Entry? {
-  if row.size != header.size or may_hide_a_row(row) { return none }
+  if row.size != header.size or has_line_break(row) { return none }
   name = try name_of(row[try column_of(header, "coin")])
   reading = try reading_of(row[try column_of(header, "degrees")])
   Entry { name, reading }

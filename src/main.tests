@@ -234,15 +234,14 @@ test "the first bad row is named by its line, wherever it is" (
   above: List<sheet.Row>,
   below: List<sheet.Row>,
 ) with scenarios {
+  unclosed = "a quote isn't closed on this line, and each row has to be one line"
   mistakes: List<(Text, Text)> = [
     (layout.line(" ", "1", ""), "the coin has no name"),
     (layout.line("", "", "1.jpg"), "the coin has no name"),
     (layout.line("a", "", ""), `the reading "" isn't a plain decimal number, such as 172.5`),
-    (layout.line("a\nb", "-360.1", ""), `the reading "-360.1" isn't between -360 and 360`),
-    (
-      layout.line("a", "1", "x\r\n10,180,180\n"),
-      "a cell has both a comma and a line break, so a stray quote may be hiding a row",
-    ),
+    (layout.line("a", "-360.1", ""), `the reading "-360.1" isn't between -360 and 360`),
+    (layout.line("a", "1", "x\r\n10,180,180\n"), unclosed),
+    (layout.line("a\nb", "1", ""), unclosed),
     ("1,1\n", "a row has a different number of cells than the header"),
     ("1,1,1,1\n", "a row has a different number of cells than the header"),
   ]

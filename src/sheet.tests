@@ -9,7 +9,7 @@ pub table Name | printed: Str   | typed: Str     | retyped: Str {
   two          | "2"            | "2"            | "\u{feff}2"
   accented     | "N\u{ee}mes"   | "N\u{ee}mes"   | "Ni\u{302}mes"
   quoted       | "RIC \"4\", 2" | "RIC \"4\", 2" | "RIC\u{200e} \"4\", 2 "
-  broken       | "a b"          | "a\nb"         | "a\r\nb\n"
+  spaced       | "a b"          | "a\tb"         | "a  b\t"
   heading      | "coin"         | "coin"         | "coin "
 }
 
@@ -18,7 +18,7 @@ table Note | text: Str {
   empty    | ""
   number   | "180"
   commas   | "1,2,\"3\""
-  lines    | "x\r\n180\n"
+  row      | "10,180,180"
 }
 
 table Gap | lines: Str {
