@@ -6,15 +6,21 @@ import ./arc { Readings }
 
 part layout, proofs/coins
 
-pub data Coin { name: Text, readings: Readings }
+// The measurements are the same readings, each with its photograph. There are none if that column
+// was ignored.
+pub data Coin { name: Text, readings: Readings, measurements: List<Measurement> = [] }
+
+pub data Measurement { photo: Text, reading: Angle }
 
 pub type Problem =
   | not_utf8
   | no_readings
   | bad_header
+  | no_photo_column
   | bad_csv(csv.ParseError)
   | joined_lines(line: Size)
   | no_name(line: Size)
+  | no_photo(line: Size)
   | bad_reading(line: Size, cell: Text, reason: angle.ParseError)
 
 pub fn Problem.message(self) -> Text {
@@ -22,26 +28,36 @@ pub fn Problem.message(self) -> Text {
     :not_utf8 => "the input isn't UTF-8 text"
     :no_readings => "the input has no readings"
     :bad_header => "the first row has to name these two columns, once each: coin,degrees"
+    :no_photo_column => "the first row has to name the column photo, once"
     :bad_csv(error) => "line {error.line}: {error.kind.message()}"
     :joined_lines(line) =>
       "line {line}: a quote isn't closed on this line, and each row has to be one line"
     :no_name(line) => "line {line}: the coin has no name"
+    :no_photo(line) => "line {line}: the photograph has no name"
     :bad_reading(line, cell, reason) => "line {line}: the reading \"{cell}\" {reason.message}"
   }
 }
 
 // The coins are sorted by name, so that the order of the rows doesn't show in the report.
-pub fn parse(input: [u8]) -> List<Coin> {
+pub fn parse(input: [u8], with_photos: Bool = false) -> List<Coin> {
   claim never panics
-  claim succeeds == is_valid(input)
-  claim if succeeds { are_grouped(result, entries_in(input)) }
+  claim succeeds == is_valid(input, with_photos)
+  claim if succeeds { are_grouped(result, entries_in(input, with_photos)) }
 
   text = input.utf8() else fail Problem.not_utf8
-  by_name = readings_by_name(text) catch csv.ParseError(error) { fail Problem.bad_csv(error) }
+  by_name = readings_by_name(text, with_photos) catch csv.ParseError(error) {
+    fail Problem.bad_csv(error)
+  }
+
   if by_name.is_empty() { fail Problem.no_readings }
 
-  var coins = by_name.map((name, readings) => Coin { name, readings })
-  prove every entry in entries_in(input) {
+  var coins = by_name.map((name, group) => Coin {
+    name,
+    readings: group.readings,
+    measurements: group.measurements,
+  })
+
+  prove every entry in entries_in(input, with_photos) {
     any coin in coins { coin.name == entry.name }
   }
 
@@ -50,23 +66,39 @@ pub fn parse(input: [u8]) -> List<Coin> {
 }
 
 // Reordering the rows of a valid file leaves it valid, and only reorders each coin's readings.
-pub proof fn order_is_ignored(input: [u8], coins: [Coin], shuffled: [u8], others: [Coin]) {
-  require is_valid(input), is_reordering(input, shuffled)
-  claim is_valid(shuffled)
-  claim if are_grouped(coins, entries_in(input)) and are_grouped(others, entries_in(shuffled)) {
+pub proof fn order_is_ignored(
+  input: [u8],
+  coins: [Coin],
+  shuffled: [u8],
+  others: [Coin],
+  with_photos: Bool,
+) {
+  require is_valid(input, with_photos), is_reordering(input, shuffled)
+  claim is_valid(shuffled, with_photos)
+  claim if are_grouped(coins, entries_in(input, with_photos))
+      and are_grouped(others, entries_in(shuffled, with_photos)) {
     are_alike(coins, others)
   }
 
   header = rows_in(input)[0]
-  entries_are_reordered(header, rows_in(input)[1..], rows_in(shuffled)[1..])
-  if are_grouped(coins, entries_in(input)) and are_grouped(others, entries_in(shuffled)) {
-    groups_are_reordered(coins, entries_in(input), others, entries_in(shuffled))
+  entries_are_reordered(header, rows_in(input)[1..], rows_in(shuffled)[1..], with_photos)
+  if are_grouped(coins, entries_in(input, with_photos))
+      and are_grouped(others, entries_in(shuffled, with_photos)) {
+    groups_are_reordered(
+      coins,
+      entries_in(input, with_photos),
+      others,
+      entries_in(shuffled, with_photos),
+    )
   }
 }
 
-fn readings_by_name(text: Str) -> Map<Text, List<Angle>> {
-  claim (succeeds and not result.is_empty()) == is_valid(text)
-  claim if succeeds { holds(result, entries_in(text)) }
+// What has been read of one coin so far.
+data Group { readings: List<Angle> = [], measurements: List<Measurement> = [] }
+
+fn readings_by_name(text: Str, with_photos: Bool) -> Map<Text, Group> {
+  claim (succeeds and not result.is_empty()) == is_valid(text, with_photos)
+  claim if succeeds { holds(result, entries_in(text, with_photos)) }
 
   var rows = csv.reader(text, ',')
   if not next_filled_row(edit rows) { fail Problem.no_readings }
@@ -75,27 +107,33 @@ fn readings_by_name(text: Str) -> Map<Text, List<Angle>> {
   spec body = filled_rows(rows.remaining())
   prove rows_in(text) == [header] + body
   prove rows_in(text)[0] == header and rows_in(text)[1..] == body
-  columns = find_columns(rows.row, rows.line)
+  columns = find_columns(rows.row, rows.line, with_photos)
 
-  var by_name = Map<Text, List<Angle>>()
+  var by_name = Map<Text, Group>()
   spec var done: List<List<List<u8>>> = []
   loop {
     invariant is_ready(rows)
     invariant is_csv(rows.remaining()) == is_csv(csv.without_bom(text, true))
     invariant body == done + filled_rows(rows.remaining())
-    invariant every row in done { entry_in(header, row) is not none }
+    invariant every row in done { entry_in(header, row, with_photos) is not none }
     invariant by_name.is_empty() == (done.size == 0)
-    invariant holds(by_name, entries_below(header, done))
+    invariant holds(by_name, entries_below(header, done, with_photos))
 
     if not next_filled_row(edit rows) { break }
     spec row = cells(rows.row)
     prove body[done.size] == row
-    (name, reading) = read_row(rows.row, rows.line, columns)
-    spec entry = Entry { name, reading }
+    (name, photo, reading) = read_row(rows.row, rows.line, columns)
+    spec entry = Entry { name, photo, reading }
     spec before = by_name
-    by_name.get_or_insert(name, []).push(reading)
-    proof one_more_entry(before, by_name, entries_below(header, done), entry)
-    prove entries_below(header, done + [row]) == entries_below(header, done) + [entry]
+    edit group = by_name.get_or_insert(name, Group {})
+    group.readings.push(reading)
+    if photo is some(named) {
+      group.measurements.push(Measurement { photo: named, reading })
+    }
+
+    proof one_more_entry(before, by_name, entries_below(header, done, with_photos), entry)
+    prove entries_below(header, done + [row], with_photos)
+      == entries_below(header, done, with_photos) + [entry]
     spec done = done + [row]
   }
 
@@ -103,22 +141,36 @@ fn readings_by_name(text: Str) -> Map<Text, List<Angle>> {
   by_name
 }
 
-// Where the two cells that matter are, in a row that's as long as the header.
-type Columns { count: Size, name: Size, degrees: Size, header: ProofOnly<List<List<u8>>> }
+// Where the cells that matter are, in a row that's as long as the header.
+type Columns {
+  count: Size,
+  name: Size,
+  degrees: Size,
+  photo: Size?,
+  header: ProofOnly<List<List<u8>>>,
+}
   claim @count == @header.size
   claim column_of(@header, "coin") == @name and column_of(@header, "degrees") == @degrees
+  claim @photo is none or column_of(@header, "photo") == @photo
 
-fn find_columns(header: [Text], line: Size) -> Columns {
-  claim succeeds == is_header(cells(header))
-  claim if succeeds { result.header == cells(header) }
+fn find_columns(header: [Text], line: Size, with_photos: Bool) -> Columns {
+  claim succeeds == is_header(cells(header), with_photos)
+  claim if succeeds {
+    result.header == cells(header) and (result.photo is not none) == with_photos
+  }
 
   refuse_joined_lines(header, line)
   headings = header.map(heading => heading_in(heading))
   prove cells(headings) == cells(header).map(cell => heading_of(cell))
   Columns {
     count: header.size,
-    name: find_column(headings, "coin"),
-    degrees: find_column(headings, "degrees"),
+    name: find_column(headings, "coin") else fail Problem.bad_header,
+    degrees: find_column(headings, "degrees") else fail Problem.bad_header,
+    photo: if with_photos {
+      find_column(headings, "photo") else fail Problem.no_photo_column
+    } else {
+      none
+    },
     header: proof_only(cells(header)),
   }
 }
@@ -131,19 +183,26 @@ fn heading_in(cell: Str) -> Text {
   as_seen(cell).lower_ascii()
 }
 
-fn read_row(row: [Text], line: Size, columns: Columns) -> (Text, Angle) {
-  claim succeeds == (entry_in(columns.header, cells(row)) is not none)
+fn read_row(row: [Text], line: Size, columns: Columns) -> (Text, Text?, Angle) {
+  claim succeeds == (entry_in(columns.header, cells(row), columns.photo is not none) is not none)
   claim if succeeds {
-    entry_in(columns.header, cells(row)) == Entry { name: result.0, reading: result.1 }
+    entry_in(columns.header, cells(row), columns.photo is not none)
+      == Entry { name: result.0, photo: result.1, reading: result.2 }
   }
 
   refuse_joined_lines(row, line)
   if row.size != columns.count { fail csv.ParseError { line, kind: :wrong_cell_count } }
 
   name = name_in(row[columns.name]) else fail Problem.no_name(line)
+  photo: Text? = if columns.photo is some(column) {
+    name_in(row[column]) else fail Problem.no_photo(line)
+  } else {
+    none
+  }
+
   cell = unicode.trim(row[columns.degrees])
   reading = angle.parse(cell) catch reason { fail Problem.bad_reading(line, cell, reason) }
-  (name, reading)
+  (name, photo, reading)
 }
 
 // CSV makes one cell of all that's between two stray quotes, such as ditto marks, and the readings
@@ -208,8 +267,7 @@ fn next_filled_row(edit rows: csv.Reader) -> Bool {
   false
 }
 
-fn find_column(headings: [Text], name: Str) -> Size {
-  column = headings.find(name) else fail Problem.bad_header
-  if headings[column + 1..].has(name) { fail Problem.bad_header }
-  column
+fn find_column(headings: [Text], name: Str) -> Size? {
+  column = try headings.find(name)
+  if headings[column + 1..].has(name) { none } else { column }
 }

@@ -5,8 +5,8 @@ fn coin(name: Str, degrees: [Int]) -> Coin {
   Coin { name, readings: degrees.map(whole => Angle(degree * whole)) }
 }
 
-fn problem_with(input: [u8]) -> Text? {
-  _ = parse(input) catch problem { return problem.message() }
+fn problem_with(input: [u8], with_photos: Bool = false) -> Text? {
+  _ = parse(input, with_photos) catch problem { return problem.message() }
   none
 }
 
@@ -115,6 +115,29 @@ test "each other refusal says what's wrong" {
     == `line 2: the reading "0.000000000000000000001" has more than 20 decimal places`
 }
 
+test "each reading keeps its photograph, whose name is tidied like a coin's" {
+  measured = parse("coin, Photo,degrees\na,tray  1,10\nb,x,20\na,\u{200e}Tray 1 ,30", true)
+  expect measured.map(found => found.measurements) == [
+    [
+      Measurement { photo: "tray 1", reading: 10 * degree },
+      Measurement { photo: "Tray 1", reading: 30 * degree },
+    ],
+    [Measurement { photo: "x", reading: 20 * degree }],
+  ]
+}
+
+test "the photographs need one column and a name in each row, but only if they're wanted" {
+  (input, problem) = each(
+    ("coin,degrees\na,1", "the first row has to name the column photo, once"),
+    ("coin,photo,degrees,PHOTO\na,p,1,p", "the first row has to name the column photo, once"),
+    ("coin,photo,degrees\na,,1", "line 2: the photograph has no name"),
+    ("coin,photo,degrees\n\na, \u{200b},1", "line 3: the photograph has no name"),
+  )
+
+  expect problem_with(input, with_photos: true) == problem
+  expect parse(input) == [coin("a", [1])]
+}
+
 // How a cell might be typed by hand. Only the first two are quoted correctly.
 table Typing | pattern: Str {
   plain      | `_`
@@ -157,6 +180,6 @@ test "damaged input doesn't crash or hang the reader" (position: u16, new_byte: 
   if new_byte is some(byte) { input[index] = byte } else { input.truncate(index) }
   _ = tasks.isolated(
     limits: tasks.Limits { cpu: :total(1s), memory: 1 << 28 },
-    () => problem_with(input) is none,
+    () => (problem_with(input), problem_with(input, with_photos: true)),
   )
 }

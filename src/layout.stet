@@ -1,29 +1,30 @@
 // Says what a file of readings holds, for the claims in coins.stet. None of it is ever run.
 part of coins
 
-// What one row says.
-pub spec data Entry { name: List<u8>, reading: Angle }
+// What one row says. It has no photograph if that column is ignored.
+pub spec data Entry { name: List<u8>, photo: Text?, reading: Angle }
 
 // The file has a header and at least one more row, and every row can be read.
-pub spec fn is_valid(input: [u8]) -> Bool {
+pub spec fn is_valid(input: [u8], with_photos: Bool) -> Bool {
   rows = rows_in(input)
   is_utf8(input)
     and is_csv(csv.without_bom(input, true))
     and rows.size >= 2
-    and is_header(rows[0])
-    and every row in rows[1..] { entry_in(rows[0], row) is not none }
+    and is_header(rows[0], with_photos)
+    and every row in rows[1..] { entry_in(rows[0], row, with_photos) is not none }
 }
 
 // One entry for each row below the header of a valid file, in the file's order.
-pub spec fn entries_in(input: [u8]) -> [Entry] {
+pub spec fn entries_in(input: [u8], with_photos: Bool) -> [Entry] {
   rows = rows_in(input)
-  if rows.size == 0 { [] } else { entries_below(rows[0], rows[1..]) }
+  if rows.size == 0 { [] } else { entries_below(rows[0], rows[1..], with_photos) }
 }
 
 // Each name has just one coin, with all of that name's readings and no others.
 pub spec fn are_grouped(coins: [Coin], entries: [Entry]) -> Bool {
   coins.strictly_sorted((a, b) => a.name < b.name)
     and (every coin in coins { coin.readings == readings_of(coin.name, entries) })
+    and (every coin in coins { coin.measurements == measurements_of(coin.name, entries) })
     and every entry in entries {
       any coin in coins { coin.name == entry.name }
     }
@@ -31,6 +32,12 @@ pub spec fn are_grouped(coins: [Coin], entries: [Entry]) -> Bool {
 
 pub spec fn readings_of(name: [u8], entries: [Entry]) -> [Angle] {
   entries.filter(entry => entry.name == name).map(entry => entry.reading)
+}
+
+pub spec fn measurements_of(name: [u8], entries: [Entry]) -> [Measurement] {
+  entries
+    .filter(entry => entry.name == name and entry.photo is not none)
+    .map(entry => Measurement { photo: entry.photo else "", reading: entry.reading })
 }
 
 // The second is a CSV file too, with the same header, and the same rows below it in any order.
@@ -48,7 +55,9 @@ pub spec fn is_reordering(input: [u8], shuffled: [u8]) -> Bool {
 // These are the same coins in the same order, though each one's readings may be in another.
 pub spec fn are_alike(coins: [Coin], others: [Coin]) -> Bool {
   coins.size == others.size and every at, coin in coins {
-    coin.name == others[at].name and is_permutation(coin.readings, others[at].readings)
+    coin.name == others[at].name
+      and is_permutation(coin.readings, others[at].readings)
+      and is_permutation(coin.measurements, others[at].measurements)
   }
 }
 
@@ -67,9 +76,10 @@ spec fn is_blank_row(row: [List<u8>]) -> Bool {
   }
 }
 
-spec fn is_header(row: [List<u8>]) -> Bool {
+spec fn is_header(row: [List<u8>], with_photos: Bool) -> Bool {
   column_of(row, "coin") is not none
     and column_of(row, "degrees") is not none
+    and (not with_photos or column_of(row, "photo") is not none)
     and not has_line_break(row)
 }
 
@@ -86,15 +96,17 @@ spec fn column_of(header: [List<u8>], heading: [u8]) -> Int? {
   if any other in column + 1..header.size { headings[other] == heading } { none } else { column }
 }
 
-spec fn entries_below(header: [List<u8>], rows: [List<List<u8>>]) -> [Entry] {
-  rows.filter_map(row => entry_in(header, row))
+spec fn entries_below(header: [List<u8>], rows: [List<List<u8>>], with_photos: Bool) -> [Entry] {
+  rows.filter_map(row => entry_in(header, row, with_photos))
 }
 
-spec fn entry_in(header: [List<u8>], row: [List<u8>]) -> Entry? {
+spec fn entry_in(header: [List<u8>], row: [List<u8>], with_photos: Bool) -> Entry? {
   if row.size != header.size or has_line_break(row) { return none }
   name = try name_of(row[try column_of(header, "coin")])
   reading = try reading_of(row[try column_of(header, "degrees")])
-  Entry { name, reading }
+  if not with_photos { return Entry { name, photo: none, reading } }
+  photo = try name_of(row[try column_of(header, "photo")])
+  Entry { name, photo, reading }
 }
 
 // These three tidy a cell by the reader's own functions, which need it to be text.
@@ -104,8 +116,8 @@ spec fn heading_of(cell: [u8]) -> [u8] {
   if is_text(cell) { heading_in(cell).bytes } else { [] }
 }
 
-spec fn name_of(cell: [u8]) -> [u8]? {
-  if is_text(cell) and name_in(cell) is some(name) { some(name.bytes) } else { none }
+spec fn name_of(cell: [u8]) -> Text? {
+  if is_text(cell) { name_in(cell) } else { none }
 }
 
 spec fn reading_of(cell: [u8]) -> Angle? {

@@ -76,7 +76,8 @@ fn run(options: Options) -> u8 {
   }
 
   // Each other exit code has one cause.
-  claim (result == 1) == any io.Reader.read_all(_, _) returned input { not coins.is_valid(input) }
+  claim (result == 1)
+    == any io.Reader.read_all(_, _) returned input { not coins.is_valid(input, false) }
   claim (result == 2) == not io.Reader.read_all returned _
   claim (result == 2) == (io.reader_or_stdin failed _ or io.Reader.read_all failed _)
   claim (result == 3) == io.with_stdout failed _

@@ -38,13 +38,13 @@ fn laid_out(cells: [List<Text>]) -> Text {
 
 // If a file is accepted, so is any reordering of its rows, and the report is the same.
 pub proof fn order_is_ignored(input: [u8], shuffled: [u8], threshold: Threshold) {
-  require coins.is_valid(input), coins.is_reordering(input, shuffled)
+  require coins.is_valid(input, false), coins.is_reordering(input, shuffled)
   claim write(coins.parse(input), threshold) == write(coins.parse(shuffled), threshold)
 
-  coins.order_is_ignored(input, [], shuffled, [])
+  coins.order_is_ignored(input, [], shuffled, [], false)
   measured = coins.parse(input)
   others = coins.parse(shuffled)
-  coins.order_is_ignored(input, measured, shuffled, others)
+  coins.order_is_ignored(input, measured, shuffled, others, false)
   alike_rows(measured, others, threshold)
 }
 

@@ -2,9 +2,13 @@
 part of coins
 
 // The map has all of these entries, each under its own name, and nothing else.
-spec fn holds(by_name: Map<Text, List<Angle>>, entries: [Entry]) -> Bool {
+spec fn holds(by_name: Map<Text, Group>, entries: [Entry]) -> Bool {
   opaque
-  (every name, readings in by_name { readings.size > 0 and readings == readings_of(name, entries) })
+  (every name, group in by_name {
+    group.readings.size > 0
+      and group.readings == readings_of(name, entries)
+      and group.measurements == measurements_of(name, entries)
+  })
     and every entry in entries {
       any name, _ in by_name { name == entry.name }
     }
@@ -22,14 +26,16 @@ spec fn is_ready(rows: csv.Reader) -> Bool {
 }
 
 proof fn one_more_entry(
-  before: Map<Text, List<Angle>>,
-  after: Map<Text, List<Angle>>,
+  before: Map<Text, Group>,
+  after: Map<Text, Group>,
   entries: [Entry],
   entry: Entry,
 ) {
   require holds(before, entries)
-  require every name, readings in after {
-    readings == (before.get(name) else []) + if name == entry.name { [entry.reading] } else { [] }
+  require every name, group in after {
+    had = before.get(name) else Group {}
+    group.readings == had.readings + readings_of(name, [entry])
+      and group.measurements == had.measurements + measurements_of(name, [entry])
       and (name == entry.name or before.has(name))
   }
 
@@ -42,22 +48,27 @@ proof fn entries_are_reordered(
   header: [List<u8>],
   rows: [List<List<u8>>],
   shuffled: [List<List<u8>>],
+  with_photos: Bool,
 ) {
   require is_permutation(rows, shuffled)
-  claim is_permutation(entries_below(header, rows), entries_below(header, shuffled))
+  claim is_permutation(
+    entries_below(header, rows, with_photos),
+    entries_below(header, shuffled, with_photos),
+  )
 
-  present_entries(header, rows)
+  present_entries(header, rows, with_photos)
 }
 
 // This puts the entries in terms of `filter` and `map`, which are known to keep a permutation. The
 // empty entry is never used.
-proof fn present_entries(header: [List<u8>], rows: [List<List<u8>>]) {
-  claim entries_below(header, rows)
+proof fn present_entries(header: [List<u8>], rows: [List<List<u8>>], with_photos: Bool) {
+  claim entries_below(header, rows, with_photos)
     == rows
-      .filter(row => entry_in(header, row) is not none)
-      .map(row => entry_in(header, row) else Entry { name: [], reading: 0 })
+      .filter(row => entry_in(header, row, with_photos) is not none)
+      .map(row => entry_in(header, row, with_photos)
+        else Entry { name: [], photo: none, reading: 0 })
 
-  if rows.size > 0 { present_entries(header, rows[..rows.size - 1]) }
+  if rows.size > 0 { present_entries(header, rows[..rows.size - 1], with_photos) }
 }
 
 proof fn groups_are_reordered(coins: [Coin], entries: [Entry], others: [Coin], shuffled: [Entry]) {
@@ -74,7 +85,10 @@ proof fn groups_are_reordered(coins: [Coin], entries: [Entry], others: [Coin], s
   other_names = others.map(coin => coin.name)
   same_members_sorted(names, other_names, (a, b) => a < b)
 
-  prove every at in 0..coins.size { is_permutation(coins[at].readings, others[at].readings) } by {
+  prove every at in 0..coins.size {
+    is_permutation(coins[at].readings, others[at].readings)
+      and is_permutation(coins[at].measurements, others[at].measurements)
+  } by {
     readings_are_reordered(coins[at].name, entries, shuffled)
   }
 }
@@ -91,4 +105,5 @@ proof fn names_are_kept(coins: [Coin], entries: [Entry], others: [Coin], shuffle
 proof fn readings_are_reordered(name: [u8], entries: [Entry], shuffled: [Entry]) {
   require is_permutation(entries, shuffled)
   claim is_permutation(readings_of(name, entries), readings_of(name, shuffled))
+  claim is_permutation(measurements_of(name, entries), measurements_of(name, shuffled))
 }
