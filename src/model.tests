@@ -30,6 +30,18 @@ pub fn line(name: Str, readings: [i128], threshold: i128) -> Text {
   "{name} {count} {two_places(average)} {two_places(spread)} {(mark + 11) % 12 + 1}{tie}"
 }
 
+pub fn is_odd(photos: [List<i128>], at: Size, threshold: i128) -> Bool {
+  limit = min(30 * degree, threshold)
+  others = photos[..at] + photos[at + 1..]
+  disagreeing = others.count(other => spread_of(photos[at] + other) >= limit)
+  spread_of(photos[at]) >= limit or disagreeing > others.size / 2
+}
+
+fn spread_of(readings: [i128]) -> i128 {
+  widths = readings.filter_map(cut => readings.map(each => (each - cut).floor_mod(turn)).max())
+  widths.min() else panic("there are readings")
+}
+
 // Writes an amount in degrees, with all twenty places.
 pub fn in_full(amount: i128) -> Text {
   digits = "{amount.abs()}".pad_start(21, '0')
