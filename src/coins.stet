@@ -12,6 +12,8 @@ pub data Coin { name: Text, readings: Readings, measurements: List<Measurement> 
 
 pub data Measurement { photo: Text, reading: Angle }
 
+pub Measurement is Ordered
+
 pub type Problem =
   | not_utf8
   | no_readings

@@ -1,4 +1,4 @@
-// die-axis [--threshold DEGREES] [FILE]
+// die-axis [--threshold DEGREES] [--photos] [FILE]
 must not panic
 
 import cli
@@ -7,6 +7,7 @@ import system
 import ./angle
 import ./axis { Threshold }
 import ./coins
+import ./photos
 import ./report
 
 // Averages each coin's readings into a die axis, as a clock hour.
@@ -15,6 +16,8 @@ data Options {
   file: cli.FileOrDash?,
   // a coin is ambiguous if its readings spread this far or more
   threshold: ThresholdOption = ThresholdOption { spread: 150 * angle.degree },
+  // list the photographs that need a look, from the column photo
+  photos: Bool,
 }
 
 Options is cli.Cli { file as "FILE", threshold as "-t --threshold DEGREES" }
@@ -71,13 +74,13 @@ fn run(options: Options) -> u8 {
   // Success means that the whole report on the input was printed, and nothing else.
   claim if result == 0 {
     any io.Reader.read_all(_, _) returned input {
-      io.printed() == report.write(coins.parse(input), options.threshold.spread).bytes
+      io.printed() == report_on(input, options.photos, options.threshold.spread).bytes
     }
   }
 
   // Each other exit code has one cause.
   claim (result == 1)
-    == any io.Reader.read_all(_, _) returned input { not coins.is_valid(input, false) }
+    == any io.Reader.read_all(_, _) returned input { not coins.is_valid(input, options.photos) }
   claim (result == 2) == not io.Reader.read_all returned _
   claim (result == 2) == (io.reader_or_stdin failed _ or io.Reader.read_all failed _)
   claim (result == 3) == io.with_stdout failed _
@@ -90,14 +93,20 @@ fn run(options: Options) -> u8 {
     return io.report(2, "die-axis: {e}")
   }
 
-  measured = coins.parse(input) catch problem {
+  output = report_on(input, options.photos, options.threshold.spread) catch problem {
     return io.report(1, "die-axis: {system.unquoted_line(problem.message())}")
   }
 
-  output = report.write(measured, options.threshold.spread)
   io.with_stdout(print => print(output)) catch e {
     return io.report(3, "die-axis: the output is incomplete: {e}")
   }
 
   0
+}
+
+fn report_on(input: [u8], with_photos: Bool, threshold: Threshold) -> Text {
+  measured = coins.parse(input, with_photos)
+  if not with_photos { return report.write(measured, threshold) }
+
+  report.write_with_photos(measured.map(coin => photos.review(coin, threshold)), threshold)
 }

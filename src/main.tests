@@ -257,3 +257,164 @@ test "the first bad row is named by its line, wherever it is" (
     }
   })
 }
+
+const hoard = """
+  coin,photo,degrees
+  follis,f1,2
+  follis,f1,4
+  follis,f2,181
+  follis,f2,183
+  follis,f3,358
+  denarius,d1,359
+  denarius,d2,1
+  as,a3,91
+  as,a1,0
+  as,a2,1
+  """
+
+// A whole run that prints these tables, and then the rules.
+fn with_rules(tables: Str, threshold: Str = "150", limit: Str = "30") -> CommandResult {
+  CommandResult {
+    stdout: """
+      {tables}
+
+      Angles are in clockwise degrees, and are printed rounded down.
+      Spread: the shortest arc that holds all of a coin's readings.
+      Ambiguous: a coin with a spread of {threshold} or more gets no hour.
+      Tie rule: an average exactly halfway takes the clockwise hour (15 is 1, 345 is 12).
+      Odd: a photograph that disagrees, by {limit} or more, with itself or with most of the coin's others.
+
+      """,
+  }
+}
+
+test "a sideways and an upside-down photograph are found" with scenarios {
+  with_tool(() => {
+    scenarios.write_file("hoard.csv", hoard)
+    expect run_command("--photos hoard.csv") == with_rules("""
+      coin      readings  average  spread  hour
+      as               3    30.66   91.00  1
+      denarius         2     0.00    2.00  12
+      follis           5        -  183.00  ambiguous
+
+      coin    photo  readings  average  spread  note
+      as      a1            1     0.00    0.00  -
+      as      a2            1     1.00    0.00  -
+      as      a3            1    91.00    0.00  odd
+      follis  f1            2     3.00    2.00  -
+      follis  f2            2   182.00    2.00  odd
+      follis  f3            1   358.00    0.00  -
+      """)
+  })
+}
+
+test "a threshold below 30 is the limit for photographs too" with scenarios {
+  input = """
+    coin,photo,degrees
+    a,p,350
+    a,q,10
+    b,p,350
+    b,q,9.99999999999999999999
+    c,p,0
+    c,q,10
+    c,r,20
+    d,p,100
+    d,p,120
+    e,p,0
+    e,q,1
+    e,r,2
+    e,s,180
+    e,t,181
+    """
+
+  with_tool(() => {
+    tables = """
+      coin  readings  average  spread  hour
+      a            2        -   20.00  ambiguous
+      b            2   359.99   19.99  12
+      c            3        -   20.00  ambiguous
+      d            2        -   20.00  ambiguous
+      e            5        -  181.00  ambiguous
+
+      coin  photo  readings  average  spread  note
+      a     p             1   350.00    0.00  odd
+      a     q             1    10.00    0.00  odd
+      c     p             1     0.00    0.00  -
+      c     q             1    10.00    0.00  -
+      c     r             1    20.00    0.00  -
+      d     p             2        -   20.00  odd
+      e     p             1     0.00    0.00  -
+      e     q             1     1.00    0.00  -
+      e     r             1     2.00    0.00  -
+      e     s             1   180.00    0.00  odd
+      e     t             1   181.00    0.00  odd
+      """
+    expect run_command("--photos -t 20", input: input) == with_rules(tables, "20", limit: "20")
+  })
+}
+
+test "it says so if no photograph is odd" with scenarios {
+  with_tool(() => {
+    input = "coin,photo,degrees\na,p,345\na,q,14.99\nb,p,180\n"
+    expect run_command("--photos", input: input) == with_rules("""
+      coin  readings  average  spread  hour
+      a            2   359.99   29.99  12
+      b            1   180.00    0.00  6
+
+      No photograph is odd.
+      """)
+  })
+}
+
+test "the column of photographs is ignored unless it's asked for" with scenarios {
+  with_tool(() => {
+    input = "coin,photo,degrees,photo\na,,0,x\na,q,91,\n"
+    expect run_command("", input: input) == CommandResult {
+      stdout: """
+        coin  readings  average  spread  hour
+        a            2    45.50   91.00  2
+
+        Angles are in clockwise degrees, and are printed rounded down.
+        Spread: the shortest arc that holds all of a coin's readings.
+        Ambiguous: a coin with a spread of 150 or more gets no hour.
+        Tie rule: an average exactly halfway takes the clockwise hour (15 is 1, 345 is 12).
+
+        """,
+    }
+
+    expect run_command("--photos", input: input) == CommandResult {
+      exit_code: 1,
+      stderr: "die-axis: the first row has to name the column photo, once\n",
+    }
+  })
+}
+
+test "a photograph's long name only stops its own table from being lined up" with scenarios {
+  with_tool(() => {
+    name = "é".repeat(201)
+    expect run_command("--photos", input: "coin,photo,degrees\na,{name},0\na,q,90")
+      == with_rules("""
+        coin  readings  average  spread  hour
+        a            2    45.00   90.00  2 (tie)
+
+        coin  photo  readings  average  spread  note
+        a  q  1  90.00  0.00  odd
+        a  {name}  1  0.00  0.00  odd
+        """)
+  })
+}
+
+test "a coin's long name doesn't affect a table that it isn't in" with scenarios {
+  with_tool(() => {
+    name = "é".repeat(201)
+    input = "coin,photo,degrees\n{name},p,0\na,p,0\na,p,40"
+    expect run_command("--photos", input: input) == with_rules("""
+      coin  readings  average  spread  hour
+      a  2  20.00  40.00  1
+      {name}  1  0.00  0.00  12
+
+      coin  photo  readings  average  spread  note
+      a     p             2    20.00   40.00  odd
+      """)
+  })
+}

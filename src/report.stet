@@ -1,30 +1,46 @@
-// Writes the table of results, and the rules that they follow.
+// Writes the tables of results, and the rules that they follow.
 import unicode
 import ./angle { Angle }
 import ./axis { Estimate, Threshold }
 import ./coins { Coin }
 import ./hour
+import ./odd
+import ./photos { Photo, Review }
 
 type Degrees = Decimal(2)
 
 const hundredth: i128 = angle.degree / 100
 const headings: List<Text> = ["coin", "readings", "average", "spread", "hour"]
-const alignments: [unicode.Align] = [:left, :right, :right, :right, :left]
+const coin_alignments: [unicode.Align] = [:left, :right, :right, :right, :left]
+const photo_headings: List<Text> = ["coin", "photo", "readings", "average", "spread", "note"]
+const photo_alignments: [unicode.Align] = [:left, :left, :right, :right, :right, :left]
 
 // A table with a longer name than this is too wide for a screen, even if it's lined up.
 const max_aligned_chars = 200
 
 pub fn write(measured: [Coin], threshold: Threshold) -> Text {
   // The report is the whole table, and then the rules.
-  claim any laid_out(cells) returned lines {
+  claim any laid_out(cells, _) returned lines {
     cells == rows(measured, threshold) and result == lines + "\n" + legend(threshold)
   }
 
-  laid_out(rows(measured, threshold)) + "\n" + legend(threshold)
+  laid_out(rows(measured, threshold), coin_alignments) + "\n" + legend(threshold)
+}
+
+pub fn write_with_photos(reviews: [Review], threshold: Threshold) -> Text {
+  coin_table = laid_out(reviewed_rows(reviews, threshold), coin_alignments)
+  listed = photo_rows(reviews, threshold)
+  photo_table = if listed.size > 1 {
+    laid_out(listed, photo_alignments)
+  } else {
+    "No photograph is odd.\n"
+  }
+
+  coin_table + "\n" + photo_table + "\n" + legend(threshold) + odd_rule(threshold)
 }
 
 // Padding every row to one very long name would take far more memory than the file does.
-fn laid_out(cells: [List<Text>]) -> Text {
+fn laid_out(cells: [List<Text>], alignments: [unicode.Align]) -> Text {
   // Either way, every row is printed, once and in order.
   claim result == unicode.format_table(cells, alignments)
     or result == cells.map(line => unicode.format_table([line], alignments)).join("")
@@ -121,6 +137,33 @@ fn row(coin: Coin, threshold: Threshold) -> List<Text> {
   [coin.name, "{coin.readings.size}", average, "{rounded_down(estimate.spread)}", verdict]
 }
 
+fn reviewed_rows(reviews: [Review], threshold: Threshold) -> List<List<Text>> {
+  var all: List<List<Text>> = [headings]
+  for review in reviews { all.push(reviewed_row(review, threshold)) }
+  all
+}
+
+fn reviewed_row(review: Review, threshold: Threshold) -> List<Text> {
+  row(Coin { name: review.name, readings: review.readings }, threshold)
+}
+
+fn photo_rows(reviews: [Review], threshold: Threshold) -> List<List<Text>> {
+  var all: List<List<Text>> = [photo_headings]
+  for review in reviews {
+    if review.needs_a_look(threshold) {
+      all.append(review.photos.map(photo => photo_row(review.name, photo, threshold)))
+    }
+  }
+
+  all
+}
+
+// A photograph's numbers are those of a coin that has just its readings.
+fn photo_row(coin_name: Str, photo: Photo, threshold: Threshold) -> List<Text> {
+  alone = row(Coin { name: photo.name, readings: photo.readings }, threshold)
+  [coin_name, photo.name, alone[1], alone[2], alone[3], if photo.is_odd { "odd" } else { "-" }]
+}
+
 // Rounding to the nearest would print 14.999 as 15.00 beside twelve o'clock, against the tie rule.
 fn rounded_down(amount: Angle) -> Degrees {
   claim 0 <= amount - result.units * hundredth < hundredth
@@ -137,4 +180,9 @@ fn legend(threshold: Threshold) -> Text {
     Tie rule: an average exactly halfway takes the clockwise hour (15 is 1, 345 is 12).
 
     """
+}
+
+fn odd_rule(threshold: Threshold) -> Text {
+  limit = angle.format(odd.limit_for(threshold))
+  "Odd: a photograph that disagrees, by {limit} or more, with itself or with most of the coin's others.\n"
 }
