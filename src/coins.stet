@@ -217,7 +217,7 @@ fn refuse_joined_lines(row: [Text], line: Size) {
 
 // A difference that can't be seen mustn't split a coin in two, since each half would get an hour
 // even if they point in opposite directions.
-fn name_in(cell: Str) -> Text? {
+pub fn name_in(cell: Str) -> Text? {
   name = unicode.nfc(as_seen(cell))
   if name.is_empty() { none } else { name }
 }

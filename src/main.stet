@@ -1,4 +1,4 @@
-// die-axis [--threshold DEGREES] [--photos] [FILE]
+// die-axis [--threshold DEGREES] [--photos] [--turn PHOTO]... [--set-aside PHOTO]... [FILE]
 must not panic
 
 import cli
@@ -7,6 +7,7 @@ import system
 import ./angle
 import ./axis { Threshold }
 import ./coins
+import ./corrections { Corrections, WrongNames }
 import ./photos
 import ./report
 
@@ -18,9 +19,20 @@ data Options {
   threshold: ThresholdOption = ThresholdOption { spread: 150 * angle.degree },
   // list the photographs that need a look, from the column photo
   photos: Bool,
+  // add 180 degrees to this photograph's readings, and list the photographs
+  turn: List<Text>,
+  // leave this photograph's readings out, and list the photographs
+  set_aside: List<Text>,
 }
 
-Options is cli.Cli { file as "FILE", threshold as "-t --threshold DEGREES" }
+Options is cli.Cli {
+  file as "FILE",
+  threshold as "-t --threshold DEGREES",
+  turn as "--turn PHOTO",
+  set_aside as "--set-aside PHOTO"
+}
+
+fn Options.has_photos(self) -> Bool { @photos or not @turn.is_empty() or not @set_aside.is_empty() }
 
 type ThresholdOption { spread: Threshold }
 
@@ -74,13 +86,21 @@ fn run(options: Options) -> u8 {
   // Success means that the whole report on the input was printed, and nothing else.
   claim if result == 0 {
     any io.Reader.read_all(_, _) returned input {
-      io.printed() == report_on(input, options.photos, options.threshold.spread).bytes
+      io.printed()
+        == report_on(
+          input,
+          options.has_photos(),
+          Corrections(options.turn, options.set_aside),
+          options.threshold.spread,
+        ).bytes
     }
   }
 
   // Each other exit code has one cause.
-  claim (result == 1)
-    == any io.Reader.read_all(_, _) returned input { not coins.is_valid(input, options.photos) }
+  claim (result == 1) == any io.Reader.read_all(_, _) returned input {
+    not coins.is_valid(input, options.has_photos())
+  }
+
   claim (result == 2) == not io.Reader.read_all returned _
   claim (result == 2) == (io.reader_or_stdin failed _ or io.Reader.read_all failed _)
   claim (result == 3) == io.with_stdout failed _
@@ -89,12 +109,19 @@ fn run(options: Options) -> u8 {
   // No coin is reported from a file that has a mistake, or that couldn't be read.
   claim if result == 1 or result == 2 { io.printed() == "".bytes }
 
+  chosen = Corrections(options.turn, options.set_aside) catch names {
+    return refuse(2, names.message())
+  }
+
   input = io.reader_or_stdin(options.file?.path()).read_all() catch e {
     return io.report(2, "die-axis: {e}")
   }
 
-  output = report_on(input, options.photos, options.threshold.spread) catch problem {
-    return io.report(1, "die-axis: {system.unquoted_line(problem.message())}")
+  output = report_on(input, options.has_photos(), chosen, options.threshold.spread) catch e {
+    return match e {
+      coins.Problem(problem) => refuse(1, problem.message())
+      WrongNames(names) => refuse(2, names.message())
+    }
   }
 
   io.with_stdout(print => print(output)) catch e {
@@ -104,9 +131,14 @@ fn run(options: Options) -> u8 {
   0
 }
 
-fn report_on(input: [u8], with_photos: Bool, threshold: Threshold) -> Text {
+fn report_on(input: [u8], with_photos: Bool, chosen: Corrections, threshold: Threshold) -> Text {
   measured = coins.parse(input, with_photos)
   if not with_photos { return report.write(measured, threshold) }
 
-  report.write_with_photos(measured.map(coin => photos.review(coin, threshold)), threshold)
+  chosen.refuse_unknown(measured)
+  report.write_with_photos(measured.map(coin => photos.review(coin, chosen, threshold)), threshold)
+}
+
+fn refuse(code: u8, message: Str) -> u8 {
+  io.report(code, "die-axis: {system.unquoted_line(message)}")
 }

@@ -3,6 +3,7 @@ import unicode
 import ./angle { Angle }
 import ./axis { Estimate, Threshold }
 import ./coins { Coin }
+import ./corrections { Correction }
 import ./hour
 import ./odd
 import ./photos { Photo, Review }
@@ -144,7 +145,14 @@ fn reviewed_rows(reviews: [Review], threshold: Threshold) -> List<List<Text>> {
 }
 
 fn reviewed_row(review: Review, threshold: Threshold) -> List<Text> {
-  row(Coin { name: review.name, readings: review.readings }, threshold)
+  var cells: List<Text> = if review.readings.is_empty() {
+    [review.name, "0", "-", "-", "none"]
+  } else {
+    row(Coin { name: review.name, readings: review.readings }, threshold)
+  }
+
+  if review.is_corrected() { cells[4].add(" (corrected)") }
+  cells
 }
 
 fn photo_rows(reviews: [Review], threshold: Threshold) -> List<List<Text>> {
@@ -161,7 +169,15 @@ fn photo_rows(reviews: [Review], threshold: Threshold) -> List<List<Text>> {
 // A photograph's numbers are those of a coin that has just its readings.
 fn photo_row(coin_name: Str, photo: Photo, threshold: Threshold) -> List<Text> {
   alone = row(Coin { name: photo.name, readings: photo.readings }, threshold)
-  [coin_name, photo.name, alone[1], alone[2], alone[3], if photo.is_odd { "odd" } else { "-" }]
+  [coin_name, photo.name, alone[1], alone[2], alone[3], note(photo.correction, photo.is_odd)]
+}
+
+table note(correction: Correction, is_odd: Bool) -> Str {
+  :kept      | false => "-"
+  :kept      | true  => "odd"
+  :turned    | false => "turned"
+  :turned    | true  => "turned, odd"
+  :set_aside | _     => "set aside"
 }
 
 // Rounding to the nearest would print 14.999 as 15.00 beside twelve o'clock, against the tie rule.
