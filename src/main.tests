@@ -1,5 +1,6 @@
 // These tests run the real main on a simulated machine.
 import random
+import shlex
 import server/scenarios { CommandResult, run_command, start_command }
 import ./model { degree }
 import ./sheet { Sheet }
@@ -513,5 +514,86 @@ test "a name that's in no row, or is both turned and set aside, is a wrong optio
   with_tool(() => {
     expect run_command(options, input: "coin,photo,degrees\na,img_9,5\n")
       == CommandResult { exit_code: 2, stderr: "die-axis: {message}\n" }
+  })
+}
+
+// Most photographs are near a common direction, and some are sideways or upside down.
+table Pose    | degrees: Int {
+  upright     | 0
+  tilted      | 15
+  leaning     | -15
+  sideways    | 90
+  upside_down | 180
+}
+
+type Wobble = Int where -3 <= it <= 3
+type Nudge = Int where -1 <= it <= 1
+data Shot { coin: Name, photo: sheet.Name, wobble: Wobble, nudge: Nudge, is_retyped: Bool }
+type Shots = List<Shot> where it.size > 0
+type Choice = keep | turn | turn_twice | set_aside
+
+fn shots_as_csv(shots: [(Shot, model.Row)]) -> Text {
+  var text = "photo,coin,degrees\n"
+  for (shot, row) in shots {
+    photo = if shot.is_retyped { shot.photo.retyped } else { shot.photo.typed }
+    text.add("{sheet.cell(photo, false)},{row.coin},{model.in_short(row.reading)}\n")
+  }
+
+  text
+}
+
+test "both tables match the model and a file corrected by hand, in any order of rows and options" (
+  shots: Shots,
+  poses: [Pose; 8],
+  choices: [Choice; 8],
+  center: Step,
+  steps: ThresholdStep,
+  seed: u32,
+) with scenarios {
+  threshold: i128 = degree * 5 * steps
+  var typed = shots.map(shot => {
+    degrees = 5 * (center + shot.wobble) + poses[Int(shot.photo)].degrees
+    reading = (degree * degrees + shot.nudge) % (360 * degree)
+    (shot, model.Row { coin: shot.coin.name, photo: shot.photo.printed, reading })
+  })
+
+  var options: List<Text> = ["--photos", "-t {steps * 5}"]
+  var turned = List<Text>(), set_aside = List<Text>()
+  for photo in sheet.Name.all.filter(name => shots.any(shot => shot.photo == name)) {
+    choice = choices[Int(photo)]
+    if choice is :turn | :turn_twice {
+      turned.push(photo.printed)
+      options.push(shlex.join(["--turn", photo.typed]))
+    }
+
+    if choice is :turn_twice { options.push(shlex.join(["--turn", photo.retyped])) }
+    if choice is :set_aside {
+      set_aside.push(photo.printed)
+      options.push(shlex.join(["--set-aside", photo.retyped]))
+    }
+  }
+
+  rows = typed.map(pair => pair.1)
+  expected = model.tables(rows, turned, set_aside, threshold)
+  by_hand = model.corrected_by_hand(rows, turned, set_aside)
+  var rng = random.new(seed)
+
+  with_tool(() => {
+    result = run_command(options.join(" "), input: shots_as_csv(typed))
+    (tables, _) = result.stdout.cut_text("\n\nAngles")
+    expect result.exit_code == 0
+    expect unpadded_lines(tables) == expected
+
+    rng.shuffle(edit typed)
+    rng.shuffle(edit options)
+    expect run_command(options.join(" "), input: shots_as_csv(typed)) == result
+
+    edited = by_hand.map(row => "{row.coin},{model.in_full(row.reading)}\n").join("")
+    (plain, _) =
+      run_command("-t {steps * 5}", input: "coin,degrees\n" + edited).stdout.cut_text("\n\n")
+    (corrected, _) = tables.cut_text("\n\n")
+    left = unpadded_lines(corrected.replace(" (corrected)", ""))
+      .filter(line => not line.ends_with("none"))
+    if not by_hand.is_empty() { expect left == unpadded_lines(plain) }
   })
 }

@@ -1,4 +1,4 @@
-// Works out a coin's line of the report by trying everything, with none of the program's code.
+// Works out the lines of the report by trying everything, with none of the program's code.
 
 // An angle is a count of the twentieth decimal place.
 pub const degree: i128 = 100_000_000_000_000_000_000
@@ -28,6 +28,65 @@ pub fn line(name: Str, readings: [i128], threshold: i128) -> Text {
   tie = if distances.count(distance => distance == least) == 2 { " (tie)" } else { "" }
   average = total / count % turn
   "{name} {count} {two_places(average)} {two_places(spread)} {(mark + 11) % 12 + 1}{tie}"
+}
+
+pub data Row { coin: Text, photo: Text, reading: i128 }
+
+// What the user would do to the file, in place of giving the options.
+pub fn corrected_by_hand(rows: [Row], turned: [Text], set_aside: [Text]) -> List<Row> {
+  var edited = rows.filter(row => not set_aside.has(row.photo))
+  for edit row in edited {
+    if turned.has(row.photo) { row.reading = (row.reading + 180 * degree).floor_mod(turn) }
+  }
+
+  edited
+}
+
+// The lines of both tables, and the blank one between them.
+pub fn tables(rows: [Row], turned: [Text], set_aside: [Text], threshold: i128) -> List<Text> {
+  var coin_lines: List<Text> = ["coin readings average spread hour"], listed = List<Text>()
+  for coin in Set.of(rows.map(row => row.coin)).keys().sorted() {
+    measured = rows.filter(row => row.coin == coin)
+    in_use = corrected_by_hand(measured, turned, set_aside).map(row => row.reading)
+    result = if in_use.is_empty() { "{coin} 0 - - none" } else { line(coin, in_use, threshold) }
+    is_corrected = measured.any(row => turned.has(row.photo) or set_aside.has(row.photo))
+    coin_lines.push(if is_corrected { "{result} (corrected)" } else { result })
+
+    lines = photo_lines(measured, turned, set_aside, threshold)
+    if is_corrected or result.ends_with("ambiguous") or lines.any(each => each.ends_with("odd")) {
+      listed.append(lines.map(each => "{coin} {each}"))
+    }
+  }
+
+  heading = if listed.is_empty() {
+    "No photograph is odd."
+  } else {
+    "coin photo readings average spread note"
+  }
+
+  coin_lines + ["", heading] + listed
+}
+
+// One coin's lines in the table of photographs, without the coin's name.
+fn photo_lines(rows: [Row], turned: [Text], set_aside: [Text], threshold: i128) -> List<Text> {
+  names = Set.of(rows.map(row => row.photo)).keys().sorted()
+  judged = names.filter(name => not set_aside.has(name))
+  after_turns = corrected_by_hand(rows, turned, [])
+  readings = judged.map(name => readings_in(name, after_turns))
+
+  names.map(name => {
+    var notes = List<Text>()
+    if set_aside.has(name) { notes.push("set aside") }
+    if turned.has(name) { notes.push("turned") }
+    if judged.find(name) is some(at) and is_odd(readings, at, threshold) { notes.push("odd") }
+
+    numbers = line("-", readings_in(name, after_turns), threshold).words().list()[1..4].join(" ")
+    "{name} {numbers} {if notes.is_empty() { "-" } else { notes.join(", ") }}"
+  })
+}
+
+fn readings_in(photo: Str, rows: [Row]) -> List<i128> {
+  rows.filter(row => row.photo == photo).map(row => row.reading)
 }
 
 pub fn is_odd(photos: [List<i128>], at: Size, threshold: i128) -> Bool {

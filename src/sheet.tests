@@ -93,7 +93,7 @@ pub fn Sheet.line(self, name: Str, reading: Str, note: Str, is_quoted: Bool = fa
   @order.columns.map(column => cells[column]).join(",") + if @has_crlf { "\r\n" } else { "\n" }
 }
 
-fn cell(text: Str, is_quoted: Bool) -> Text {
+pub fn cell(text: Str, is_quoted: Bool) -> Text {
   if not is_quoted and not text.chars.any(char => char is ',' | '"' | '\r' | '\n') { return text }
   "\"" + text.replace("\"", "\"\"") + "\""
 }

@@ -33,3 +33,23 @@ awk 'BEGIN {
 "$PROGRAM" long_name > out
 test "$(wc -c < out)" -lt 1000000 || { echo "the report has $(wc -c < out) bytes"; exit 1; }
 test "$(grep -Ec '^(x+|c[0-9]+) +1 +90\.00 +0\.00 +3$' out)" = 10001
+
+# A million photographs of one coin are judged without comparing every pair. They're all a little
+# different, around twelve o'clock, and one is sideways.
+awk 'BEGIN {
+  print "coin,photo,degrees"
+  for (i = 0; i < 1000000; i++) printf "a,p%d,%.5f\n", i, i / 50000 - 10
+  print "a,sideways,90"
+}' > many_photos
+"$PROGRAM" --photos many_photos > out
+test "$(grep -Ec '^a +p[0-9]+ +1 +[0-9.]+ +0\.00 +-$' out)" = 1000000
+grep -Eq '^a +sideways +1 +90\.00 +0\.00 +odd$' out
+
+# One photograph shows many coins, and many photographs are named at once.
+awk 'BEGIN {
+  print "coin,photo,degrees"
+  for (i = 0; i < 100000; i++) print "c" i ",tray,270\nc" i ",p" i % 5000 ",0"
+}' > trays
+"$PROGRAM" --turn tray $(awk 'BEGIN { for (i = 0; i < 5000; i++) print "--set-aside=p" i }') trays > out
+test "$(grep -Ec '^c[0-9]+ +1 +90\.00 +0\.00 +3 \(corrected\)$' out)" = 100000
+test "$(grep -Ec ' (turned|set aside)$' out)" = 200000
