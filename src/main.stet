@@ -15,8 +15,8 @@ import ./report
 // FILE, or standard input, is a CSV whose first row names the columns coin and degrees.
 data Options {
   file: cli.FileOrDash?,
-  // a coin is ambiguous if its readings spread this far or more
-  threshold: ThresholdOption = ThresholdOption { spread: 150 * angle.degree },
+  // a coin is ambiguous if its readings spread this far or more, which is 150 by default
+  thresholds: List<ThresholdOption>,
   // list the photographs that need a look, from the column photo
   photos: Bool,
   // add 180 degrees to this photograph's readings, and list the photographs
@@ -24,15 +24,22 @@ data Options {
   // leave this photograph's readings out, and list the photographs
   set_aside: List<Text>,
 }
+  where thresholds.all(each => each.spread == thresholds[0].spread)
+      or not (photos or turn.size > 0 or set_aside.size > 0),
+    "with --photos, --turn or --set-aside, --threshold can't have two different values"
 
 Options is cli.Cli {
   file as "FILE",
-  threshold as "-t --threshold DEGREES",
+  thresholds as "-t --threshold DEGREES",
   turn as "--turn PHOTO",
   set_aside as "--set-aside PHOTO"
 }
 
 fn Options.has_photos(self) -> Bool { @photos or not @turn.is_empty() or not @set_aside.is_empty() }
+
+// The last one wins. That would make the order of the options matter, so a report on photographs
+// takes only one value.
+fn Options.threshold(self) -> Threshold { @thresholds.last()?.spread else (150 * angle.degree) }
 
 type ThresholdOption { spread: Threshold }
 
@@ -91,7 +98,7 @@ fn run(options: Options) -> u8 {
           input,
           options.has_photos(),
           Corrections(options.turn, options.set_aside),
-          options.threshold.spread,
+          options.threshold(),
         ).bytes
     }
   }
@@ -117,7 +124,7 @@ fn run(options: Options) -> u8 {
     return io.report(2, "die-axis: {e}")
   }
 
-  output = report_on(input, options.has_photos(), chosen, options.threshold.spread) catch e {
+  output = report_on(input, options.has_photos(), chosen, options.threshold()) catch e {
     return match e {
       coins.Problem(problem) => refuse(1, problem.message())
       WrongNames(names) => refuse(2, names.message())

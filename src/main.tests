@@ -68,6 +68,19 @@ test "a threshold that's out of range is refused" with scenarios {
   })
 }
 
+test "the last threshold wins, but two different ones are refused for photographs" with scenarios {
+  with_tool(() => {
+    expect run_command("-t 20 -t 40", input: hoard) == run_command("-t 40", input: hoard)
+    for option in ["--photos", "--turn f2", "--set-aside a3"] {
+      expect run_command("-t 20 {option} -t 20.0", input: hoard)
+        == run_command("-t 20 {option}", input: hoard)
+      result = run_command("-t 20 {option} -t 40", input: hoard)
+      expect result.exit_code == 2 and result.stdout == ""
+      expect result.stderr.contains("--threshold can't have two different values")
+    }
+  })
+}
+
 test "a bad row stops the run before any coin is reported" with scenarios {
   with_tool(() => {
     expect run_command("", input: "coin,degrees\na,1\nb,400\n") == CommandResult {
