@@ -124,14 +124,12 @@ fn readings_by_name(text: Str, with_photos: Bool) -> Map<Text, Group> {
     if not next_filled_row(edit rows) { break }
     spec row = cells(rows.row)
     prove body[done.size] == row
-    (name, photo, reading) = read_row(rows.row, rows.line, columns)
-    spec entry = Entry { name, photo, reading }
+    (name, reading, measurement) = read_row(rows.row, rows.line, columns)
+    spec entry = Entry { name, reading, measurement }
     spec before = by_name
     edit group = by_name.get_or_insert(name, Group {})
     group.readings.push(reading)
-    if photo is some(named) {
-      group.measurements.push(Measurement { photo: named, reading })
-    }
+    if measurement is some(found) { group.measurements.push(found) }
 
     proof one_more_entry(before, by_name, entries_below(header, done, with_photos), entry)
     prove entries_below(header, done + [row], with_photos)
@@ -185,26 +183,22 @@ fn heading_in(cell: Str) -> Text {
   as_seen(cell).lower_ascii()
 }
 
-fn read_row(row: [Text], line: Size, columns: Columns) -> (Text, Text?, Angle) {
+fn read_row(row: [Text], line: Size, columns: Columns) -> (Text, Angle, Measurement?) {
   claim succeeds == (entry_in(columns.header, cells(row), columns.photo is not none) is not none)
   claim if succeeds {
     entry_in(columns.header, cells(row), columns.photo is not none)
-      == Entry { name: result.0, photo: result.1, reading: result.2 }
+      == Entry { name: result.0, reading: result.1, measurement: result.2 }
   }
 
   refuse_joined_lines(row, line)
   if row.size != columns.count { fail csv.ParseError { line, kind: :wrong_cell_count } }
 
   name = name_in(row[columns.name]) else fail Problem.no_name(line)
-  photo: Text? = if columns.photo is some(column) {
-    name_in(row[column]) else fail Problem.no_photo(line)
-  } else {
-    none
-  }
-
   cell = unicode.trim(row[columns.degrees])
   reading = angle.parse(cell) catch reason { fail Problem.bad_reading(line, cell, reason) }
-  (name, photo, reading)
+  photo_column = columns.photo else return (name, reading, none)
+  photo = name_in(row[photo_column]) else fail Problem.no_photo(line)
+  (name, reading, Measurement { photo, reading })
 }
 
 // CSV makes one cell of all that's between two stray quotes, such as ditto marks, and the readings

@@ -1,8 +1,8 @@
 // Says what a file of readings holds, for the claims in coins.stet. None of it is ever run.
 part of coins
 
-// What one row says. It has no photograph if that column is ignored.
-pub spec data Entry { name: List<u8>, photo: Text?, reading: Angle }
+// What one row says. It has no measurement if the photographs are ignored.
+pub spec data Entry { name: List<u8>, reading: Angle, measurement: Measurement? }
 
 // The file has a header and at least one more row, and every row can be read.
 pub spec fn is_valid(input: [u8], with_photos: Bool) -> Bool {
@@ -35,9 +35,7 @@ pub spec fn readings_of(name: [u8], entries: [Entry]) -> [Angle] {
 }
 
 pub spec fn measurements_of(name: [u8], entries: [Entry]) -> [Measurement] {
-  entries
-    .filter(entry => entry.name == name and entry.photo is not none)
-    .map(entry => Measurement { photo: entry.photo else "", reading: entry.reading })
+  entries.filter(entry => entry.name == name).filter_map(entry => entry.measurement)
 }
 
 // The second is a CSV file too, with the same header, and the same rows below it in any order.
@@ -104,9 +102,9 @@ spec fn entry_in(header: [List<u8>], row: [List<u8>], with_photos: Bool) -> Entr
   if row.size != header.size or has_line_break(row) { return none }
   name = try name_of(row[try column_of(header, "coin")])
   reading = try reading_of(row[try column_of(header, "degrees")])
-  if not with_photos { return Entry { name, photo: none, reading } }
+  if not with_photos { return Entry { name, reading, measurement: none } }
   photo = try name_of(row[try column_of(header, "photo")])
-  Entry { name, photo, reading }
+  Entry { name, reading, measurement: Measurement { photo, reading } }
 }
 
 // These three tidy a cell by the reader's own functions, which need it to be text.

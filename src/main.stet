@@ -91,29 +91,38 @@ fn run(options: Options) -> u8 {
   }
 
   // Success means that the whole report on the input was printed, and nothing else.
-  claim if result == 0 {
+  claim if result == 0 and not options.has_photos() {
     any io.Reader.read_all(_, _) returned input {
-      io.printed()
-        == report_on(
-          input,
-          options.has_photos(),
-          Corrections(options.turn, options.set_aside),
-          options.threshold(),
-        ).bytes
+      io.printed() == report.write(coins.parse(input), options.threshold()).bytes
     }
   }
 
-  // Each other exit code has one cause.
+  claim before Corrections.new(turn, set_aside) {
+    turn == options.turn and set_aside == options.set_aside
+  }
+
+  claim if result == 0 {
+    any io.Reader.read_all(_, _) returned input {
+      any Corrections.new(_, _) returned chosen {
+        io.printed() == report_on(input, options.has_photos(), chosen, options.threshold()).bytes
+      }
+    }
+  }
+
+  // Each other exit code has its own causes.
   claim (result == 1) == any io.Reader.read_all(_, _) returned input {
     not coins.is_valid(input, options.has_photos())
   }
 
-  claim (result == 2) == not io.Reader.read_all returned _
-  claim (result == 2) == (io.reader_or_stdin failed _ or io.Reader.read_all failed _)
+  claim (result == 2) == (names_were_refused() or not io.Reader.read_all returned _)
+  claim (result == 2)
+    == (names_were_refused() or io.reader_or_stdin failed _ or io.Reader.read_all failed _)
+  claim if names_were_refused() { options.turn.size + options.set_aside.size > 0 }
   claim (result == 3) == io.with_stdout failed _
   claim result <= 3
 
-  // No coin is reported from a file that has a mistake, or that couldn't be read.
+  // No coin is reported from a file that has a mistake, or that couldn't be read, or after a wrong
+  // name.
   claim if result == 1 or result == 2 { io.printed() == "".bytes }
 
   chosen = Corrections(options.turn, options.set_aside) catch names {
@@ -136,6 +145,10 @@ fn run(options: Options) -> u8 {
   }
 
   0
+}
+
+spec fn names_were_refused() -> Bool {
+  Corrections.new failed _ or Corrections.refuse_unknown failed _
 }
 
 fn report_on(input: [u8], with_photos: Bool, chosen: Corrections, threshold: Threshold) -> Text {

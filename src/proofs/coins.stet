@@ -42,6 +42,21 @@ proof fn one_more_entry(
   require every name, _ in before { after.has(name) }
   require any name, _ in after { name == entry.name }
   claim holds(after, entries + [entry])
+
+  prove every name, group in after {
+    group.readings.size > 0
+      and group.readings == readings_of(name, entries + [entry])
+      and group.measurements == measurements_of(name, entries + [entry])
+  } by {
+    joined_entries(name, entries, [entry])
+    if not before.has(name) { filter_none(entries, each => each.name == name) }
+  }
+}
+
+proof fn joined_entries(name: [u8], first: [Entry], second: [Entry]) {
+  claim readings_of(name, first + second) == readings_of(name, first) + readings_of(name, second)
+  claim measurements_of(name, first + second)
+    == measurements_of(name, first) + measurements_of(name, second)
 }
 
 proof fn entries_are_reordered(
@@ -66,7 +81,7 @@ proof fn present_entries(header: [List<u8>], rows: [List<List<u8>>], with_photos
     == rows
       .filter(row => entry_in(header, row, with_photos) is not none)
       .map(row => entry_in(header, row, with_photos)
-        else Entry { name: [], photo: none, reading: 0 })
+        else Entry { name: [], reading: 0, measurement: none })
 
   if rows.size > 0 { present_entries(header, rows[..rows.size - 1], with_photos) }
 }
@@ -106,4 +121,17 @@ proof fn readings_are_reordered(name: [u8], entries: [Entry], shuffled: [Entry])
   require is_permutation(entries, shuffled)
   claim is_permutation(readings_of(name, entries), readings_of(name, shuffled))
   claim is_permutation(measurements_of(name, entries), measurements_of(name, shuffled))
+
+  present_measurements(entries.filter(entry => entry.name == name))
+  present_measurements(shuffled.filter(entry => entry.name == name))
+}
+
+// This does for measurements what `present_entries` does for entries.
+proof fn present_measurements(entries: [Entry]) {
+  claim entries.filter_map(entry => entry.measurement)
+    == entries
+      .filter(entry => entry.measurement is not none)
+      .map(entry => entry.measurement else Measurement { photo: "", reading: 0 })
+
+  if entries.size > 0 { present_measurements(entries[..entries.size - 1]) }
 }
