@@ -12,6 +12,7 @@ pub spec fn Arc.holds(self, readings: [Angle]) -> Bool {
 
 pub fn shortest(readings: Readings) -> Arc {
   claim result.holds(readings) and readings.has(result.start)
+  claim any last in readings { clockwise(result.start, last) == result.width }
   claim every other: Arc {
     if other.holds(readings) { result.width <= other.width }
   }
@@ -23,6 +24,7 @@ pub fn shortest(readings: Readings) -> Arc {
 fn shortest_of_sorted(readings: [Angle]) -> Arc {
   proved require readings.size > 0 and readings.is_sorted()
   claim result.holds(readings) and readings.has(result.start)
+  claim any last in readings { clockwise(result.start, last) == result.width }
   claim every other: Arc {
     if other.holds(readings) { result.width <= other.width }
   }
