@@ -16,11 +16,30 @@ pub fn WrongNames.message(self) -> Text {
 }
 
 pub fn Corrections.new(to_turn: [Text], to_set_aside: [Text]) -> Corrections {
+  claim fails == any photo in tidied(to_turn) { tidied(to_set_aside).has(photo) }
+
+  // No photograph is turned or set aside unless it was named for that, and each that was named is.
+  claim if succeeds {
+    every photo: Text {
+      (result.for_photo(photo) == :turned) == tidied(to_turn).has(photo)
+        and (result.for_photo(photo) == :set_aside) == tidied(to_set_aside).has(photo)
+    }
+  }
+
   turned = Set.of(tidied(to_turn))
   set_aside = Set.of(tidied(to_set_aside))
   both = turned.filter(name => set_aside.has(name))
   if not both.is_empty() { fail WrongNames.contradictory(both.keys()) }
   Corrections { turned, set_aside }
+}
+
+// Neither the order of the names nor a repeated one makes any difference.
+pub proof fn order_is_ignored(typed: [Text], retyped: [Text]) {
+  require every name in typed { retyped.has(name) }
+  require every name in retyped { typed.has(name) }
+  claim tidied(typed) == tidied(retyped)
+
+  same_members_sorted(tidied(typed), tidied(retyped), (a, b) => a < b)
 }
 
 pub fn Corrections.for_photo(self, name: Str) -> Correction {
@@ -29,16 +48,42 @@ pub fn Corrections.for_photo(self, name: Str) -> Correction {
 
 // A mistyped name would otherwise leave its photograph as it was, without a word.
 pub fn Corrections.refuse_unknown(self, measured: [Coin]) {
+  claim succeeds == every photo: Text { @for_photo(photo) == :kept or is_in_a_row(photo, measured) }
+
   var unseen = @turned.union(@set_aside)
-  for coin in measured {
-    for each in coin.measurements { _ = unseen.swap_remove(each.photo) }
+  for at, coin in measured {
+    invariant every photo: Text {
+      unseen.has(photo) == (@for_photo(photo) != :kept and not is_in_a_row(photo, measured[..at]))
+    }
+
+    spec before = unseen
+    for done, each in coin.measurements {
+      invariant every photo: Text {
+        unseen.has(photo)
+          == (before.has(photo) and every seen in coin.measurements[..done] { seen.photo != photo })
+      }
+
+      _ = unseen.swap_remove(each.photo)
+    }
   }
 
   if not unseen.is_empty() { fail WrongNames.unknown(unseen.keys().sorted()) }
 }
 
+spec fn is_in_a_row(photo: [u8], measured: [Coin]) -> Bool {
+  any coin in measured {
+    any each in coin.measurements { each.photo == photo }
+  }
+}
+
 // A name that can't be seen becomes the empty one, which no row has.
 fn tidied(typed: [Text]) -> List<Text> {
+  claim result.strictly_sorted((a, b) => a < b)
+  claim every name in typed { result.has(coins.name_in(name) else "") }
+  claim every photo in result {
+    any name in typed { photo == (coins.name_in(name) else "") }
+  }
+
   var names: List<Text> = typed.map(name => coins.name_in(name) else "")
   names.sort()
   names.dedup()
