@@ -1,10 +1,12 @@
 // Sorts a coin's readings into its photographs, corrects them, and judges each one.
-import ./angle { Angle, half_turn }
-import ./arc { Readings }
+import ./angle { Angle, degree, half_turn }
+import ./arc { Arc, Readings }
 import ./axis { Threshold }
 import ./coins { Coin, Measurement }
 import ./corrections { Correction, Corrections }
-import ./odd { Peers }
+import ./odd { Limit, Peers }
+
+part proofs/photos
 
 // What one photograph shows of one coin, after any turn.
 pub data Photo { name: Text, readings: Readings, correction: Correction, is_odd: Bool = false }
@@ -13,10 +15,85 @@ pub data Photo { name: Text, readings: Readings, correction: Correction, is_odd:
 // include any that are set aside.
 pub data Review { name: Text, readings: List<Angle>, photos: List<Photo> }
 
+// What's left after deleting the rows that are set aside, and adding 180 to those that are turned.
+pub spec fn by_hand(measurements: [Measurement], chosen: Corrections) -> [Angle] {
+  measurements
+    .filter(each => chosen.for_photo(each.photo) != :set_aside)
+    .map(each => retyped(each, chosen))
+}
+
+pub spec fn retyped(measured: Measurement, chosen: Corrections) -> Angle {
+  turn = if chosen.for_photo(measured.photo) == :turned { 180 * degree } else { 0 }
+  (measured.reading + turn) % (360 * degree)
+}
+
+// Each name has just one photograph, with its own correction and readings, and no others.
+pub spec fn are_grouped(photos: [Photo], measurements: [Measurement], chosen: Corrections) -> Bool {
+  photos.strictly_sorted((a, b) => a.name < b.name)
+    and (every photo in photos {
+      photo.correction == chosen.for_photo(photo.name)
+        and is_permutation(photo.readings, readings_in(photo.name, measurements, chosen))
+    })
+    and every each in measurements {
+      any photo in photos { photo.name == each.photo }
+    }
+}
+
+spec fn readings_in(name: [u8], measurements: [Measurement], chosen: Corrections) -> [Angle] {
+  measurements.filter(each => each.photo == name).map(each => retyped(each, chosen))
+}
+
+// It disagrees with itself, or with more than half of the others that are in use.
+pub spec fn is_odd_among(photos: [Photo], photo: Photo, limit: Limit) -> Bool {
+  opaque
+  others = photos.filter(other => other.name != photo.name and other.correction != :set_aside)
+  disagreeing = others.count(other => odd.disagree(photo.readings, other.readings, limit))
+  photo.correction != :set_aside
+    and (odd.disagree(photo.readings, photo.readings, limit) or 2 * disagreeing > others.size)
+}
+
 pub fn review(coin: Coin, chosen: Corrections, threshold: Threshold) -> Review {
+  claim result.name == coin.name
+  claim is_permutation(result.readings, by_hand(coin.measurements, chosen))
+  claim are_grouped(result.photos, coin.measurements, chosen)
+  claim every photo in result.photos {
+    photo.is_odd == is_odd_among(result.photos, photo, min(threshold, 30 * degree))
+  }
+
+  // No correction goes unmarked, and no other coin is marked.
+  claim result.is_corrected()
+    == any each in coin.measurements { chosen.for_photo(each.photo) != :kept }
+
   sorted = coin.measurements.sorted()
+  found = review_sorted(coin.name, sorted, chosen, threshold)
+  proof by_hand_is_reordered(sorted, coin.measurements, chosen)
+  proof groups_are_reordered(found.photos, sorted, coin.measurements, chosen)
+  proof corrections_are_shown(found.photos, coin.measurements, chosen)
+  found
+}
+
+pub proof fn order_is_ignored(coin: Coin, other: Coin, chosen: Corrections, threshold: Threshold) {
+  require coin.name == other.name, is_permutation(coin.measurements, other.measurements)
+  claim review(coin, chosen, threshold) == review(other, chosen, threshold)
+
+  prove coin.measurements.sorted() == other.measurements.sorted()
+}
+
+fn review_sorted(
+  name: Str,
+  sorted: [Measurement],
+  chosen: Corrections,
+  threshold: Threshold,
+) -> Review {
+  proved require sorted.is_sorted()
+  claim result.name == name and result.readings == by_hand(sorted, chosen)
+  claim are_grouped(result.photos, sorted, chosen)
+  claim every photo in result.photos {
+    photo.is_odd == is_odd_among(result.photos, photo, min(threshold, 30 * degree))
+  }
+
   Review {
-    name: coin.name,
+    name,
     readings: sorted
       .filter(each => chosen.for_photo(each.photo) != :set_aside)
       .map(each => after_any_turn(each, chosen)),
@@ -33,6 +110,8 @@ pub fn Review.needs_a_look(self, threshold: Threshold) -> Bool {
 }
 
 fn after_any_turn(measured: Measurement, chosen: Corrections) -> Angle {
+  claim result == retyped(measured, chosen)
+
   if chosen.for_photo(measured.photo) == :turned {
     angle.turned(measured.reading, half_turn)
   } else {
@@ -41,20 +120,52 @@ fn after_any_turn(measured: Measurement, chosen: Corrections) -> Angle {
 }
 
 fn grouped(sorted: [Measurement], chosen: Corrections) -> List<Photo> {
-  sorted.chunks_by(each => each.photo[..]).map(run => Photo {
+  proved require sorted.is_sorted()
+  claim are_grouped(result, sorted, chosen)
+
+  runs = sorted.chunks_by(each => each.photo)
+  photos = runs.map(run => Photo {
     name: run[0].photo,
     readings: run.map(each => after_any_turn(each, chosen)),
     correction: chosen.for_photo(run[0].photo),
   })
+
+  proof runs_are_groups(sorted)
+  prove are_runs_of(runs, sorted)
+  prove every at in 0..runs.size {
+    photos[at].name == runs[at][0].photo
+      and photos[at].correction == chosen.for_photo(photos[at].name)
+      and photos[at].readings == runs[at].map(each => retyped(each, chosen))
+  }
+
+  proof runs_make_photos(runs, photos, sorted, chosen)
+  photos
 }
 
-fn judged(take photos: List<Photo>, limit: odd.Limit) -> List<Photo> {
+fn judged(take photos: List<Photo>, limit: Limit) -> List<Photo> {
+  proved require photos.strictly_sorted((a, b) => a.name < b.name)
+  claim are_the_same(result, old photos)
+  claim every photo in result { photo.is_odd == is_odd_among(result, photo, limit) }
+
   spans = photos
     .filter(photo => photo.correction != :set_aside)
     .map(photo => arc.shortest(photo.readings))
   peers = Peers(spans, limit)
-  for edit photo in photos {
+  spec before = photos
+  for at, edit photo in photos {
+    invariant are_the_same(photos, before)
+    invariant every done in 0..at {
+      photos[done].is_odd == is_odd_by_arcs(spans, before[done], limit)
+    }
+
     photo.is_odd = photo.correction != :set_aside and peers.is_odd(arc.shortest(photo.readings))
+  }
+
+  prove spans == spans_of(photos) by { same_spans(photos, before) }
+  prove every at in 0..photos.size {
+    photos[at].is_odd == is_odd_among(photos, photos[at], limit)
+  } by {
+    arcs_decide(photos, at, limit)
   }
 
   photos
