@@ -103,7 +103,16 @@ fn review_sorted(
 
 pub fn Review.is_corrected(self) -> Bool { @photos.any(photo => photo.correction != :kept) }
 
+// The coin is ambiguous, or has a photograph that's corrected or odd.
+pub spec fn Review.is_listed(self, threshold: Threshold) -> Bool {
+  opaque
+  (@readings.size > 0 and arc.shortest(@readings).width >= threshold)
+    or any photo in @photos { photo.correction != :kept or photo.is_odd }
+}
+
 pub fn Review.needs_a_look(self, threshold: Threshold) -> Bool {
+  claim result == @is_listed(threshold)
+
   @is_corrected()
     or @photos.any(photo => photo.is_odd)
     or (@readings.size > 0 and axis.estimate(@readings, threshold).axis is none)

@@ -8,6 +8,8 @@ import ./hour
 import ./odd
 import ./photos { Photo, Review }
 
+part proofs/report
+
 type Degrees = Decimal(2)
 
 const hundredth: i128 = angle.degree / 100
@@ -29,10 +31,24 @@ pub fn write(measured: [Coin], threshold: Threshold) -> Text {
 }
 
 pub fn write_with_photos(reviews: [Review], threshold: Threshold) -> Text {
+  // The report is both whole tables, and then the rules.
+  spec listed_rows = photo_rows(reviews, threshold)
+  claim result
+    == laid_out(reviewed_rows(reviews, threshold), coin_alignments)
+      + "\n"
+      + (if listed_rows == [photo_headings] {
+        "No photograph is odd.\n"
+      } else {
+        laid_out(listed_rows, photo_alignments)
+      })
+      + "\n"
+      + legend(threshold)
+      + odd_rule(threshold)
+
   coin_table = laid_out(reviewed_rows(reviews, threshold), coin_alignments)
-  listed = photo_rows(reviews, threshold)
-  photo_table = if listed.size > 1 {
-    laid_out(listed, photo_alignments)
+  lines = photo_rows(reviews, threshold)
+  photo_table = if lines.size > 1 {
+    laid_out(lines, photo_alignments)
   } else {
     "No photograph is odd.\n"
   }
@@ -139,12 +155,25 @@ fn row(coin: Coin, threshold: Threshold) -> List<Text> {
 }
 
 fn reviewed_rows(reviews: [Review], threshold: Threshold) -> List<List<Text>> {
+  claim result.size == reviews.size + 1
+  claim result[0] == headings
+  claim every at, review in reviews { result[at + 1] == reviewed_row(review, threshold) }
+
   var all: List<List<Text>> = [headings]
   for review in reviews { all.push(reviewed_row(review, threshold)) }
   all
 }
 
 fn reviewed_row(review: Review, threshold: Threshold) -> List<Text> {
+  spec mark = if review.is_corrected() { " (corrected)".bytes } else { [] }
+  claim result.size == 5
+  claim if review.readings.size == 0 {
+    result[..4] == [review.name, "0", "-", "-"] and result[4] == "none".bytes + mark
+  } else {
+    plain = row(Coin { name: review.name, readings: review.readings }, threshold)
+    result[..4] == plain[..4] and result[4] == plain[4].bytes + mark
+  }
+
   var cells: List<Text> = if review.readings.is_empty() {
     [review.name, "0", "-", "-", "none"]
   } else {
@@ -156,18 +185,70 @@ fn reviewed_row(review: Review, threshold: Threshold) -> List<Text> {
 }
 
 fn photo_rows(reviews: [Review], threshold: Threshold) -> List<List<Text>> {
+  claim result.size > 0 and result[0] == photo_headings
+  claim shows_photos(result[1..], listed(reviews, threshold), threshold)
+
   var all: List<List<Text>> = [photo_headings]
-  for review in reviews {
+  for done, review in reviews {
+    invariant all.size > 0 and all[0] == photo_headings
+    invariant shows_photos(all[1..], listed(reviews[..done], threshold), threshold)
+
     if review.needs_a_look(threshold) {
-      all.append(review.photos.map(photo => photo_row(review.name, photo, threshold)))
+      added = review.photos.map(photo => photo_row(review.name, photo, threshold))
+      prove shows_photos(added, lines_of(review), threshold)
+      proof more_photos(
+        all[1..],
+        listed(reviews[..done], threshold),
+        added,
+        lines_of(review),
+        threshold,
+      )
+      all.append(added)
     }
+
+    proof one_more_review(reviews, done, threshold)
   }
 
   all
 }
 
+spec data Line { review: Review, photo: Photo }
+
+// Every photograph of each coin that needs a look, in order.
+spec fn listed(reviews: [Review], threshold: Threshold) -> [Line] {
+  reviews.filter(review => review.is_listed(threshold)).flat_map(review => lines_of(review))
+}
+
+spec fn lines_of(review: Review) -> [Line] { review.photos.map(photo => Line { review, photo }) }
+
+spec fn shows_photos(cells: [List<Text>], lines: [Line], threshold: Threshold) -> Bool {
+  cells.size == lines.size and every at, line in lines {
+    shows_photo(cells[at], line.review.name, line.photo, threshold)
+  }
+}
+
+// The six cells are the two names, the photograph's own numbers, and its note.
+spec fn shows_photo(cells: [Text], coin_name: [u8], photo: Photo, threshold: Threshold) -> Bool {
+  opaque
+  estimate = axis.estimate(photo.readings, threshold)
+  cells.size == 6
+    and cells[0] == coin_name
+    and cells[1] == photo.name
+    and cells[2] == signed_decimal(photo.readings.size)
+    and cells[3]
+      == (if estimate.axis is some(found) { two_places(found.average) } else { "-".bytes })
+    and cells[4] == two_places(estimate.spread)
+    and match photo.correction {
+      :kept => cells[5] == if photo.is_odd { "odd" } else { "-" }
+      :turned => cells[5] == if photo.is_odd { "turned, odd" } else { "turned" }
+      :set_aside => cells[5] == "set aside"
+    }
+}
+
 // A photograph's numbers are those of a coin that has just its readings.
 fn photo_row(coin_name: Str, photo: Photo, threshold: Threshold) -> List<Text> {
+  claim shows_photo(result, coin_name, photo, threshold)
+
   alone = row(Coin { name: photo.name, readings: photo.readings }, threshold)
   [coin_name, photo.name, alone[1], alone[2], alone[3], note(photo.correction, photo.is_odd)]
 }
