@@ -34,9 +34,27 @@ pub fn Corrections.new(to_turn: [Text], to_set_aside: [Text]) -> Corrections {
 }
 
 // Neither the order of the names nor a repeated one makes any difference.
-pub proof fn order_is_ignored(typed: [Text], retyped: [Text]) {
-  require every name in typed { retyped.has(name) }
-  require every name in retyped { typed.has(name) }
+pub proof fn order_is_ignored(
+  to_turn: [Text],
+  to_set_aside: [Text],
+  other_to_turn: [Text],
+  other_to_set_aside: [Text],
+) {
+  require are_same_names(to_turn, other_to_turn), are_same_names(to_set_aside, other_to_set_aside)
+  claim if Corrections(to_turn, to_set_aside) returns chosen {
+    identical(Corrections(other_to_turn, other_to_set_aside), chosen)
+  }
+
+  tidied_alike(to_turn, other_to_turn)
+  tidied_alike(to_set_aside, other_to_set_aside)
+}
+
+spec fn are_same_names(typed: [Text], retyped: [Text]) -> Bool {
+  (every name in typed { retyped.has(name) }) and every name in retyped { typed.has(name) }
+}
+
+proof fn tidied_alike(typed: [Text], retyped: [Text]) {
+  require are_same_names(typed, retyped)
   claim tidied(typed) == tidied(retyped)
 
   same_members_sorted(tidied(typed), tidied(retyped), (a, b) => a < b)
@@ -48,7 +66,7 @@ pub fn Corrections.for_photo(self, name: Str) -> Correction {
 
 // A mistyped name would otherwise leave its photograph as it was, without a word.
 pub fn Corrections.refuse_unknown(self, measured: [Coin]) {
-  claim succeeds == every photo: Text { @for_photo(photo) == :kept or is_in_a_row(photo, measured) }
+  claim succeeds == @are_all_in(measured)
 
   var unseen = @turned.union(@set_aside)
   for at, coin in measured {
@@ -68,6 +86,10 @@ pub fn Corrections.refuse_unknown(self, measured: [Coin]) {
   }
 
   if not unseen.is_empty() { fail WrongNames.unknown(unseen.keys().sorted()) }
+}
+
+pub spec fn Corrections.are_all_in(self, measured: [Coin]) -> Bool {
+  every photo: Text { @for_photo(photo) == :kept or is_in_a_row(photo, measured) }
 }
 
 spec fn is_in_a_row(photo: [u8], measured: [Coin]) -> Bool {

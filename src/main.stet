@@ -101,10 +101,13 @@ fn run(options: Options) -> u8 {
     turn == options.turn and set_aside == options.set_aside
   }
 
-  claim if result == 0 {
+  claim if result == 0 and options.has_photos() {
     any io.Reader.read_all(_, _) returned input {
       any Corrections.new(_, _) returned chosen {
-        io.printed() == report_on(input, options.has_photos(), chosen, options.threshold()).bytes
+        measured = coins.parse(input, true)
+        reviews = photos.review_all(measured, chosen, options.threshold())
+        chosen.are_all_in(measured)
+          and io.printed() == report.write_with_photos(reviews, options.threshold()).bytes
       }
     }
   }
@@ -120,6 +123,10 @@ fn run(options: Options) -> u8 {
   claim if names_were_refused() { options.turn.size + options.set_aside.size > 0 }
   claim (result == 3) == io.with_stdout failed _
   claim result <= 3
+
+  claim not Corrections.refuse_unknown failed _ or any io.Reader.read_all(_, _) returned input {
+    any Corrections.new(_, _) returned chosen { not chosen.are_all_in(coins.parse(input, true)) }
+  }
 
   // No coin is reported from a file that has a mistake, or that couldn't be read, or after a wrong
   // name.
@@ -156,7 +163,7 @@ fn report_on(input: [u8], with_photos: Bool, chosen: Corrections, threshold: Thr
   if not with_photos { return report.write(measured, threshold) }
 
   chosen.refuse_unknown(measured)
-  report.write_with_photos(measured.map(coin => photos.review(coin, chosen, threshold)), threshold)
+  report.write_with_photos(photos.review_all(measured, chosen, threshold), threshold)
 }
 
 fn refuse(code: u8, message: Str) -> u8 {

@@ -2,7 +2,7 @@
 import ./angle { Angle, degree, half_turn }
 import ./arc { Arc, Readings }
 import ./axis { Threshold }
-import ./coins { Coin, Measurement }
+import ./coins { Coin, Entry, Measurement }
 import ./corrections { Correction, Corrections }
 import ./odd { Limit, Peers }
 
@@ -22,7 +22,27 @@ pub spec fn by_hand(measurements: [Measurement], chosen: Corrections) -> [Angle]
     .map(each => retyped(each, chosen))
 }
 
-pub spec fn retyped(measured: Measurement, chosen: Corrections) -> Angle {
+// The same for a whole file's rows, which then need no photographs.
+pub spec fn edited_by_hand(entries: [Entry], chosen: Corrections) -> [Entry] {
+  entries.filter_map(
+    entry => if entry.measurement is some(each) and chosen.for_photo(each.photo) != :set_aside {
+      some(Entry { name: entry.name, reading: retyped(each, chosen), measurement: none })
+    } else {
+      none
+    }
+  )
+}
+
+pub proof fn each_coin_is_edited(name: [u8], entries: [Entry], chosen: Corrections) {
+  claim coins.readings_of(name, edited_by_hand(entries, chosen))
+    == by_hand(coins.measurements_of(name, entries), chosen)
+
+  if entries.size > 0 {
+    each_coin_is_edited(name, entries[..entries.size - 1], chosen)
+  }
+}
+
+spec fn retyped(measured: Measurement, chosen: Corrections) -> Angle {
   turn = if chosen.for_photo(measured.photo) == :turned { 180 * degree } else { 0 }
   (measured.reading + turn) % (360 * degree)
 }
@@ -50,6 +70,13 @@ pub spec fn is_odd_among(photos: [Photo], photo: Photo, limit: Limit) -> Bool {
   disagreeing = others.count(other => odd.disagree(photo.readings, other.readings, limit))
   photo.correction != :set_aside
     and (odd.disagree(photo.readings, photo.readings, limit) or 2 * disagreeing > others.size)
+}
+
+pub fn review_all(measured: [Coin], chosen: Corrections, threshold: Threshold) -> List<Review> {
+  claim result.size == measured.size
+  claim every at, coin in measured { result[at] == review(coin, chosen, threshold) }
+
+  measured.map(coin => review(coin, chosen, threshold))
 }
 
 pub fn review(coin: Coin, chosen: Corrections, threshold: Threshold) -> Review {

@@ -3,7 +3,7 @@ import unicode
 import ./angle { Angle }
 import ./axis { Estimate, Threshold }
 import ./coins { Coin }
-import ./corrections { Correction }
+import ./corrections { Correction, Corrections }
 import ./hour
 import ./odd
 import ./photos { Photo, Review }
@@ -79,6 +79,72 @@ pub proof fn order_is_ignored(input: [u8], shuffled: [u8], threshold: Threshold)
   others = coins.parse(shuffled)
   coins.order_is_ignored(input, measured, shuffled, others, false)
   alike_rows(measured, others, threshold)
+}
+
+// That goes for a report on photographs too, whatever is corrected.
+pub proof fn order_is_ignored_with_photos(
+  input: [u8],
+  shuffled: [u8],
+  chosen: Corrections,
+  threshold: Threshold,
+) {
+  require coins.is_valid(input, true), coins.is_reordering(input, shuffled)
+  claim chosen.are_all_in(coins.parse(input, true))
+    == chosen.are_all_in(coins.parse(shuffled, true))
+  claim write_with_photos(photos.review_all(coins.parse(input, true), chosen, threshold), threshold)
+    == write_with_photos(
+      photos.review_all(coins.parse(shuffled, true), chosen, threshold),
+      threshold,
+    )
+
+  coins.order_is_ignored(input, [], shuffled, [], true)
+  measured = coins.parse(input, true)
+  others = coins.parse(shuffled, true)
+  coins.order_is_ignored(input, measured, shuffled, others, true)
+  alike_reviews(measured, others, chosen, threshold)
+  alike_photo_names(measured, others, chosen)
+}
+
+// A corrected coin gets the cells that it would from a file that was corrected by hand, apart from
+// the mark. It has no readings just if that file has lost the coin.
+pub proof fn same_as_by_hand(
+  input: [u8],
+  edited: [u8],
+  coin: Coin,
+  chosen: Corrections,
+  threshold: Threshold,
+) {
+  require coins.is_valid(input, true), coins.is_valid(edited, false)
+  require coins.entries_in(edited, false)
+    == photos.edited_by_hand(coins.entries_in(input, true), chosen)
+  require coins.parse(input, true).has(coin)
+
+  spec review = photos.review(coin, chosen, threshold)
+  spec cells = reviewed_row(review, threshold)
+  claim (review.readings.size > 0) == any other in coins.parse(edited) { other.name == coin.name }
+  claim every other in coins.parse(edited) {
+    if other.name == coin.name {
+      plain = row(other, threshold)
+      cells[..4] == plain[..4]
+        and (cells[4] == plain[4] or cells[4] == plain[4].bytes + " (corrected)".bytes)
+    }
+  }
+
+  coin_has_readings(coin.name, coins.parse(edited), coins.entries_in(edited, false))
+  photos.each_coin_is_edited(coin.name, coins.entries_in(input, true), chosen)
+  prove is_permutation(
+    review.readings,
+    coins.readings_of(coin.name, coins.entries_in(edited, false)),
+  )
+  prove every other in coins.parse(edited) {
+    if other.name == coin.name {
+      review.readings.size > 0
+        and row(Coin { name: review.name, readings: review.readings }, threshold)
+          == row(other, threshold)
+    }
+  } by {
+    axis.order_is_ignored(review.readings, other.readings, threshold)
+  }
 }
 
 proof fn alike_rows(measured: [Coin], others: [Coin], threshold: Threshold) {
