@@ -7,7 +7,7 @@ import system
 import ./angle
 import ./axis { Threshold }
 import ./coins
-import ./corrections { Corrections, WrongNames }
+import ./corrections { Corrections }
 import ./photos
 import ./report
 
@@ -140,11 +140,17 @@ fn run(options: Options) -> u8 {
     return io.report(2, "die-axis: {e}")
   }
 
-  output = report_on(input, options.has_photos(), chosen, options.threshold()) catch e {
-    return match e {
-      coins.Problem(problem) => refuse(1, problem.message())
-      WrongNames(names) => refuse(2, names.message())
-    }
+  measured = coins.parse(input, options.has_photos()) catch problem {
+    return refuse(1, problem.message())
+  }
+
+  chosen.refuse_unknown(measured) catch names { return refuse(2, names.message()) }
+
+  threshold = options.threshold()
+  output = if options.has_photos() {
+    report.write_with_photos(photos.review_all(measured, chosen, threshold), threshold)
+  } else {
+    report.write(measured, threshold)
   }
 
   io.with_stdout(print => print(output)) catch e {
@@ -156,14 +162,6 @@ fn run(options: Options) -> u8 {
 
 spec fn names_were_refused() -> Bool {
   Corrections.new failed _ or Corrections.refuse_unknown failed _
-}
-
-fn report_on(input: [u8], with_photos: Bool, chosen: Corrections, threshold: Threshold) -> Text {
-  measured = coins.parse(input, with_photos)
-  if not with_photos { return report.write(measured, threshold) }
-
-  chosen.refuse_unknown(measured)
-  report.write_with_photos(photos.review_all(measured, chosen, threshold), threshold)
 }
 
 fn refuse(code: u8, message: Str) -> u8 {
