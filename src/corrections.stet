@@ -45,7 +45,10 @@ pub proof fn order_is_ignored(
     identical(Corrections(other_to_turn, other_to_set_aside), chosen)
   }
 
+  // The corrections are made from nothing but the two tidied lists.
   tidied_alike(to_turn, other_to_turn)
+
+  // So the same goes for the second.
   tidied_alike(to_set_aside, other_to_set_aside)
 }
 

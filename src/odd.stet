@@ -31,18 +31,7 @@ pub proof fn arcs_decide(readings: Readings, others: Readings, limit: Limit) {
 
   span = arc.shortest(readings)
   other = arc.shortest(others)
-  if are_close(span, other, limit) {
-    close_arcs_agree(readings, span, others, other, limit)
-  } else {
-    prove every both: Arc {
-      if both.holds(readings) and both.holds(others) { both.width >= limit }
-    } by {
-      if both.width < limit {
-        lies_within(readings, span, both)
-        lies_within(others, other, both)
-      }
-    }
-  }
+  if are_close(span, other, limit) { close_arcs_agree(readings, span, others, other, limit) }
 }
 
 // Comparing every pair of photographs would take hours for a large file. So this keeps the ends of
@@ -97,8 +86,6 @@ fn Peers.near(self, span: Arc, shift: Shift) -> Int {
 
   start = span.start + shift
   end = start + span.width
-  proof permutation_counts(@ends, ends_of(@spans, @limit), start + @limit)
-  proof permutation_counts(@starts, starts_of(@spans, @limit), end - @limit + 1)
   proof near_by_ends(@spans, start, span.width, @limit)
   count_below(@ends, start + @limit) - count_below(@starts, end - @limit + 1)
 }
@@ -107,7 +94,5 @@ fn count_below(sorted: [i128], bound: i128) -> Size {
   proved require sorted.is_sorted()
   claim result == below(sorted, bound)
 
-  found = sorted.partition_point(each => each < bound)
-  proof count_join(sorted[..found], sorted[found..], each => each < bound)
-  found
+  sorted.partition_point(each => each < bound)
 }

@@ -93,9 +93,7 @@ pub fn review(coin: Coin, chosen: Corrections, threshold: Threshold) -> Review {
 
   sorted = coin.measurements.sorted()
   found = review_sorted(coin.name, sorted, chosen, threshold)
-  proof by_hand_is_reordered(sorted, coin.measurements, chosen)
   proof groups_are_reordered(found.photos, sorted, coin.measurements, chosen)
-  proof corrections_are_shown(found.photos, coin.measurements, chosen)
   found
 }
 
@@ -167,7 +165,6 @@ fn grouped(sorted: [Measurement], chosen: Corrections) -> List<Photo> {
   })
 
   proof runs_are_groups(sorted)
-  prove are_runs_of(runs, sorted)
   prove every at in 0..runs.size {
     photos[at].name == runs[at][0].photo
       and photos[at].correction == chosen.for_photo(photos[at].name)
@@ -189,7 +186,6 @@ fn judged(take photos: List<Photo>, limit: Limit) -> List<Photo> {
   peers = Peers(spans, limit)
   spec before = photos
   for at, edit photo in photos {
-    invariant are_the_same(photos, before)
     invariant every done in 0..at {
       photos[done].is_odd == is_odd_by_arcs(spans, before[done], limit)
     }

@@ -82,5 +82,4 @@ pub proof fn hundredths_read_back(hundredths: Int) {
   fraction = zero_padded(hundredths % 100, 2)
   number_reads_back(hundredths % 100, 2)
   joined_digits(whole, fraction)
-  prove value_of_digits(whole + fraction, 10) == hundredths
 }

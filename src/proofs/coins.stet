@@ -92,6 +92,7 @@ proof fn groups_are_reordered(coins: [Coin], entries: [Entry], others: [Coin], s
     is_permutation(entries, shuffled)
   claim are_alike(coins, others)
 
+  // Each coin of the first file is in the second.
   names_are_kept(coins, entries, others, shuffled)
 
   // The same holds the other way round, and both lists are sorted, so they have the same names.
@@ -123,6 +124,8 @@ proof fn readings_are_reordered(name: [u8], entries: [Entry], shuffled: [Entry])
   claim is_permutation(measurements_of(name, entries), measurements_of(name, shuffled))
 
   present_measurements(entries.filter(entry => entry.name == name))
+
+  // Both sides then filter and map their entries in the same way.
   present_measurements(shuffled.filter(entry => entry.name == name))
 }
 

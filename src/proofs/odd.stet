@@ -18,11 +18,6 @@ spec fn is_near(other: Arc, start: Int, width: Int, limit: Limit) -> Bool {
     and other.start > start + width - limit
 }
 
-proof fn permutation_counts(values: [Int], shuffled: [Int], bound: Int) {
-  require is_permutation(values, shuffled)
-  claim below(values, bound) == below(shuffled, bound)
-}
-
 proof fn near_by_ends(spans: [Arc], start: Int, width: Int, limit: Limit) {
   require 0 <= width < limit
   claim spans.count(other => is_near(other, start, width, limit))
@@ -58,9 +53,4 @@ proof fn close_arcs_agree(readings: [Angle], span: Arc, others: [Angle], other: 
   }
 
   prove both.holds(readings) and both.holds(others)
-}
-
-proof fn lies_within(readings: Readings, span: Arc, both: Arc) {
-  require span == arc.shortest(readings), both.holds(readings), both.width < 30 * degree
-  claim clockwise(both.start, span.start) + span.width <= both.width
 }

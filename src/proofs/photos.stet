@@ -20,10 +20,6 @@ proof fn runs_are_groups(sorted: [Measurement]) {
     first = sorted[..runs[0].size]
     rest = sorted[runs[0].size..]
     later = rest.chunks_by(each => each.photo)
-    prove runs == [first] + later
-    prove every each in first { each.photo == first[0].photo }
-    prove rest.size == 0 or first[0].photo < rest[0].photo
-    prove every each in rest { first[0].photo < each.photo }
     runs_are_groups(rest)
     one_more_run(first, rest, later)
   }
@@ -35,13 +31,7 @@ proof fn one_more_run(first: [Measurement], rest: [Measurement], later: [List<Me
   require every each in rest { first[0].photo < each.photo }
   claim are_runs_of([first] + later, first + rest)
 
-  filter_all(first, each => each.photo == first[0].photo)
   filter_none(rest, each => each.photo == first[0].photo)
-  prove every run in later {
-    run == (first + rest).filter(each => each.photo == run[0].photo)
-  } by {
-    filter_none(first, each => each.photo == run[0].photo)
-  }
 }
 
 proof fn runs_make_photos(
@@ -58,21 +48,6 @@ proof fn runs_make_photos(
   }
 
   claim are_grouped(photos, sorted, chosen)
-
-  prove every at in 1..photos.size { photos[at - 1].name < photos[at].name }
-  prove photos.strictly_sorted((a, b) => a.name < b.name)
-  prove every at in 0..photos.size {
-    photos[at].readings == readings_in(photos[at].name, sorted, chosen)
-  }
-}
-
-proof fn by_hand_is_reordered(
-  measurements: [Measurement],
-  shuffled: [Measurement],
-  chosen: Corrections,
-) {
-  require is_permutation(measurements, shuffled)
-  claim is_permutation(by_hand(measurements, chosen), by_hand(shuffled, chosen))
 }
 
 proof fn groups_are_reordered(
@@ -91,18 +66,6 @@ proof fn groups_are_reordered(
       readings_in(photo.name, measurements, chosen),
       readings_in(photo.name, shuffled, chosen),
     )
-  }
-}
-
-proof fn corrections_are_shown(photos: [Photo], measurements: [Measurement], chosen: Corrections) {
-  require are_grouped(photos, measurements, chosen)
-  claim (any photo in photos { photo.correction != :kept })
-    == any each in measurements { chosen.for_photo(each.photo) != :kept }
-
-  prove every photo in photos {
-    any each in measurements { each.photo == photo.name }
-  } by {
-    prove readings_in(photo.name, measurements, chosen).size > 0
   }
 }
 
@@ -167,6 +130,5 @@ proof fn counts_agree(photos: [Photo], at: Int, count: Int, limit: Limit) {
     counts_agree(photos, at, count - 1, limit)
     odd.arcs_decide(photo.readings, photos[count - 1].readings, limit)
     prove (photos[count - 1].name == photo.name) == (at == count - 1)
-    prove photos[..count] == photos[..count - 1] + [photos[count - 1]]
   }
 }
