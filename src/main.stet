@@ -124,8 +124,13 @@ fn run(options: Options) -> u8 {
   claim (result == 3) == io.with_stdout failed _
   claim result <= 3
 
-  claim not Corrections.refuse_unknown failed _ or any io.Reader.read_all(_, _) returned input {
-    any Corrections.new(_, _) returned chosen { not chosen.are_all_in(coins.parse(input, true)) }
+  // The names are always checked, and are unknown just if an accepted file has no row for one.
+  claim Corrections.new called
+  claim (Corrections.refuse_unknown failed _) == any io.Reader.read_all(_, _) returned input {
+    any Corrections.new(_, _) returned chosen {
+      coins.is_valid(input, options.has_photos())
+        and not chosen.are_all_in(coins.parse(input, options.has_photos()))
+    }
   }
 
   // No coin is reported from a file that has a mistake, or that couldn't be read, or after a wrong
