@@ -1,10 +1,10 @@
 # Notes
 
 ## Open questions
-- **What should two different thresholds do?** The last one has always won, but the order of the
-  options mustn't change the report, and nothing may change without the options for photographs. So
-  `-t 20 -t 40` is a wrong option beside any of those three, and still means 40 without them. The
-  other choice is to refuse it everywhere.
+- **Which comes first, `7` or `007`?** The catalog's order doesn't say, since the numbers are equal
+  and both names run out together. They're still two names, and the order of the rows mustn't decide.
+  So names that differ only in leading zeros keep the order that they've always had, character by
+  character: `007`, `07`, `7`. The other choice is to put the one with fewer zeros first.
 
 ## Rules that must always hold
 1. The average lies among my readings on the circle: 359 and 1 give twelve o'clock, never six.
@@ -21,6 +21,8 @@
 9. No reading is turned or left out unless I named its photograph, and the report shows every
    correction.
 10. Being odd never changes a coin's result.
+11. Of two names that differ only in one number, the one with the smaller number is listed first.
+12. Where a coin or a photograph is listed never changes its cells. `7` and `007` are two names.
 
 ## Other rules
 - The average is the ordinary mean along the shortest arc that holds the readings, and not the sum
@@ -30,7 +32,10 @@
 - Names that only look alike, such as a Greek `Α` and a Latin `A`, are different names.
 - A note that runs over several lines is refused, even if it's quoted correctly.
 - Photographs' names, in the file and in the options, follow the same rules as coins' names.
-- Coins are listed by name, character by character, so `Z` comes before `a`, and `10` before `2`.
+- Both tables list names as a catalog does. From the left, two runs of the digits 0 to 9 are compared
+  as whole numbers, however long, and anything else character by character. A name that runs out
+  first comes first. Leading zeros only count if nothing else does, so `7a` comes before `07b`.
+- Two different thresholds are a wrong option in every run. The same value twice counts once.
 - Case matters in a coin's name, since `12a` and `12A` may be two catalog entries. Spaces around it,
   and whether an accent was typed as one character or two, don't.
 - Control characters, and those that Unicode calls ignorable, are dropped from a name or a heading,
@@ -55,4 +60,5 @@
   disagrees with them all.
 - Naming a photograph twice counts once, so two turns don't cancel out.
 - A photograph that's both turned and set aside is refused before the file is read. One that's in no
-  row is refused only if the file has no mistake. Either refusal lists every such name, as tidied.
+  row is refused only if the file has no mistake. Either refusal lists every such name, as tidied,
+  and character by character, so `10` comes before `2` there.
