@@ -24,9 +24,8 @@ data Options {
   // leave this photograph's readings out, and list the photographs
   set_aside: List<Text>,
 }
-  where thresholds.all(each => each.spread == thresholds[0].spread)
-      or not (photos or turn.size > 0 or set_aside.size > 0),
-    "with --photos, --turn or --set-aside, --threshold can't have two different values"
+  where thresholds.all(each => each.spread == thresholds[0].spread),
+    "--threshold can't have two different values"
 
 Options is cli.Cli {
   file as "FILE",
@@ -37,9 +36,12 @@ Options is cli.Cli {
 
 fn Options.has_photos(self) -> Bool { @photos or not @turn.is_empty() or not @set_aside.is_empty() }
 
-// The last one wins. That would make the order of the options matter, so a report on photographs
-// takes only one value.
-fn Options.threshold(self) -> Threshold { @thresholds.last()?.spread else (150 * angle.degree) }
+fn Options.threshold(self) -> Threshold {
+  // No threshold that was given is ignored, so their order can't matter.
+  claim every given in @thresholds { given.spread == result }
+
+  @thresholds.last()?.spread else (150 * angle.degree)
+}
 
 type ThresholdOption { spread: Threshold }
 

@@ -68,16 +68,22 @@ test "a threshold that's out of range is refused" with scenarios {
   })
 }
 
-test "the last threshold wins, but two different ones are refused for photographs" with scenarios {
+test "two different thresholds are refused in every run, and the same one counts once"
+    with scenarios {
+  option = each("", "--photos", "--turn f2", "--set-aside a3")
+  refusal = CommandResult {
+    exit_code: 2,
+    stderr: "die-axis: --threshold can't have two different values (see --help)\n",
+  }
+
   with_tool(() => {
-    expect run_command("-t 20 -t 40", input: hoard) == run_command("-t 40", input: hoard)
-    for option in ["--photos", "--turn f2", "--set-aside a3"] {
-      expect run_command("-t 20 {option} -t 20.0", input: hoard)
-        == run_command("-t 20 {option}", input: hoard)
-      result = run_command("-t 20 {option} -t 40", input: hoard)
-      expect result.exit_code == 2 and result.stdout == ""
-      expect result.stderr.contains("--threshold can't have two different values")
-    }
+    once = run_command("-t 20 {option}", input: hoard)
+    expect once.exit_code == 0
+    expect run_command("-t 20 {option} -t 20.0", input: hoard) == once
+    expect run_command("-t 20 {option} -t 40", input: hoard) == refusal
+    expect run_command("-t 20 {option} -t 20.00000000000000000001 -t 20", input: hoard) == refusal
+    expect run_command("-t 20 --threshold 40 {option}", input: "coin,degrees\nas,0\nas,30\n")
+      == refusal
   })
 }
 
