@@ -30,6 +30,32 @@ pub fn line(name: Str, readings: [i128], threshold: i128) -> Text {
   "{name} {count} {two_places(average)} {two_places(spread)} {(mark + 11) % 12 + 1}{tie}"
 }
 
+// Whether a catalog lists the first name before the second.
+pub fn comes_before(name: Str, other: Str) -> Bool {
+  var left = name.char_list(), right = other.char_list()
+  while not left.is_empty() and not right.is_empty() {
+    if left[0] is '0'..='9' and right[0] is '0'..='9' {
+      // Numbers that are padded to one width compare as their digits do.
+      width = max(left.size, right.size)
+      a = take_digits(edit left).pad_start(width, '0')
+      b = take_digits(edit right).pad_start(width, '0')
+      if a != b { return a < b }
+    } else {
+      a = left.remove(0)
+      b = right.remove(0)
+      if a != b { return a < b }
+    }
+  }
+
+  if left.is_empty() and right.is_empty() { name < other } else { left.is_empty() }
+}
+
+fn take_digits(edit chars: List<Char>) -> Text {
+  var digits = ""
+  while chars.first() is some('0'..='9') { digits.push_char(chars.remove(0)) }
+  digits
+}
+
 pub data Row { coin: Text, photo: Text, reading: i128 }
 
 // What the user would do to the file, in place of giving the options.
