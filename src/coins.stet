@@ -3,6 +3,7 @@ import csv
 import unicode
 import ./angle { Angle }
 import ./arc { Readings }
+import ./catalog
 
 part layout, proofs/coins
 
@@ -40,7 +41,7 @@ pub fn Problem.message(self) -> Text {
   }
 }
 
-// The coins are sorted by name, so that the order of the rows doesn't show in the report.
+// The coins are in the catalog's order, so that the order of the rows doesn't show in the report.
 pub fn parse(input: [u8], with_photos: Bool = false) -> List<Coin> {
   claim never panics
   claim succeeds == is_valid(input, with_photos)
@@ -63,7 +64,7 @@ pub fn parse(input: [u8], with_photos: Bool = false) -> List<Coin> {
     any coin in coins { coin.name == entry.name }
   }
 
-  coins.sort_by(coin => coin.name[..])
+  coins.sort_by(coin => catalog.sort_key(coin.name))
   coins
 }
 

@@ -141,6 +141,145 @@ test "a reader that goes away ends the tool with 141" with scenarios {
   })
 }
 
+// A whole run that prints this table of coins, and then the rules.
+fn with_plain_rules(coin_table: Str, threshold: Str = "150") -> CommandResult {
+  CommandResult {
+    stdout: """
+      {coin_table}
+
+      Angles are in clockwise degrees, and are printed rounded down.
+      Spread: the shortest arc that holds all of a coin's readings.
+      Ambiguous: a coin with a spread of {threshold} or more gets no hour.
+      Tie rule: an average exactly halfway takes the clockwise hour (15 is 1, 345 is 12).
+
+      """,
+  }
+}
+
+test "numbered coins are listed with 2 before 10" with scenarios {
+  input = "coin,degrees\n10,359\n2,10\n100,2\n1,90\n11,180\n2,20\n10,1\n100,181\n"
+  with_tool(() => {
+    scenarios.write_file("hoard.csv", input)
+    expect run_command("hoard.csv") == with_plain_rules("""
+      coin  readings  average  spread  hour
+      1            1    90.00    0.00  3
+      2            2    15.00   10.00  1 (tie)
+      10           2     0.00    2.00  12
+      11           1   180.00    0.00  6
+      100          2        -  179.00  ambiguous
+      """)
+  })
+}
+
+test "each number in a name counts, and a point or a dash is no part of one" with scenarios {
+  input = """
+    coin,degrees
+    RRC 340/1,0
+    RRC 44/10,30
+    RRC 44/5,60
+    RRC 44/5a,90
+    RRC 44,120
+    1.10,150
+    1.9,180
+    H-10,210
+    H-2,240
+    """
+
+  with_tool(() => {
+    expect run_command("", input: input) == with_plain_rules("""
+      coin       readings  average  spread  hour
+      1.9               1   180.00    0.00  6
+      1.10              1   150.00    0.00  5
+      H-2               1   240.00    0.00  8
+      H-10              1   210.00    0.00  7
+      RRC 44            1   120.00    0.00  4
+      RRC 44/5          1    60.00    0.00  2
+      RRC 44/5a         1    90.00    0.00  3
+      RRC 44/10         1    30.00    0.00  1
+      RRC 340/1         1     0.00    0.00  12
+      """)
+  })
+}
+
+test "letters and Roman numerals go character by character" with scenarios {
+  input = """
+    coin,degrees
+    a,0
+    Z,30
+    13,60
+    12a,90
+    12,120
+    010,150
+    9,180
+    #3,210
+    V,240
+    IX,270
+    12A,300
+    """
+
+  with_tool(() => {
+    expect run_command("", input: input) == with_plain_rules("""
+      coin  readings  average  spread  hour
+      #3           1   210.00    0.00  7
+      9            1   180.00    0.00  6
+      010          1   150.00    0.00  5
+      12           1   120.00    0.00  4
+      12A          1   300.00    0.00  10
+      12a          1    90.00    0.00  3
+      13           1    60.00    0.00  2
+      IX           1   270.00    0.00  9
+      V            1   240.00    0.00  8
+      Z            1    30.00    0.00  1
+      a            1     0.00    0.00  12
+      """)
+  })
+}
+
+test "a number in a name may be of any length" with scenarios {
+  input = """
+    coin,degrees
+    n1000000000000000000000000000000000000000000000,0
+    n999999999999999999999999999999999999999999999,90
+    n999999999999999999999999999999999999999999998,180
+    n7,270
+    """
+
+  with_tool(() => {
+    expect run_command("", input: input) == with_plain_rules("""
+      coin                                             readings  average  spread  hour
+      n7                                                      1   270.00    0.00  9
+      n999999999999999999999999999999999999999999998          1   180.00    0.00  6
+      n999999999999999999999999999999999999999999999          1    90.00    0.00  3
+      n1000000000000000000000000000000000000000000000         1     0.00    0.00  12
+      """)
+  })
+}
+
+test "numbered coins keep their order under a threshold that's given twice" with scenarios {
+  input = "coin,degrees\nc10,0\nc10,90\nc9,0\nc9,89\n"
+  coin_table = """
+    coin  readings  average  spread  hour
+    c9           2    44.50   89.00  1
+    c10          2        -   90.00  ambiguous
+    """
+
+  with_tool(() => {
+    expect run_command("-t 90 --threshold 90.0", input: input) == with_plain_rules(coin_table, "90")
+  })
+}
+
+test "names that differ only in leading zeros stay apart, whichever row is first" with scenarios {
+  rows = each("7,0\n007,180\n07,90\n7,2", "07,90\n7,2\n7,0\n007,180")
+  with_tool(() => {
+    expect run_command("", input: "coin,degrees\n" + rows) == with_plain_rules("""
+      coin  readings  average  spread  hour
+      007          1   180.00    0.00  6
+      07           1    90.00    0.00  3
+      7            2     1.00    2.00  12
+      """)
+  })
+}
+
 // Few coins and steps of 5 degrees make ties, repeats and spreads right at the threshold common.
 type Name = a | b | c
 type Step = Int where -72 <= it <= 72
@@ -563,8 +702,8 @@ fn shots_as_csv(shots: [(Shot, model.Row)]) -> Text {
 
 test "both tables match the model and a file corrected by hand, in any order of rows and options" (
   shots: Shots,
-  poses: [Pose; 8],
-  choices: [Choice; 8],
+  poses: [Pose; 9],
+  choices: [Choice; 9],
   center: Step,
   steps: ThresholdStep,
   seed: u32,

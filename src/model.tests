@@ -50,6 +50,13 @@ pub fn comes_before(name: Str, other: Str) -> Bool {
   if left.is_empty() and right.is_empty() { name < other } else { left.is_empty() }
 }
 
+// Each name is listed once.
+fn in_catalog_order(names: [Text]) -> List<Text> {
+  var distinct = Set.of(names).keys()
+  distinct.sort_with((a, b) => comes_before(a, b))
+  distinct
+}
+
 fn take_digits(edit chars: List<Char>) -> Text {
   var digits = ""
   while chars.first() is some('0'..='9') { digits.push_char(chars.remove(0)) }
@@ -71,7 +78,7 @@ pub fn corrected_by_hand(rows: [Row], turned: [Text], set_aside: [Text]) -> List
 // The lines of both tables, and the blank one between them.
 pub fn tables(rows: [Row], turned: [Text], set_aside: [Text], threshold: i128) -> List<Text> {
   var coin_lines: List<Text> = ["coin readings average spread hour"], listed = List<Text>()
-  for coin in Set.of(rows.map(row => row.coin)).keys().sorted() {
+  for coin in in_catalog_order(rows.map(row => row.coin)) {
     measured = rows.filter(row => row.coin == coin)
     in_use = corrected_by_hand(measured, turned, set_aside).map(row => row.reading)
     result = if in_use.is_empty() { "{coin} 0 - - none" } else { line(coin, in_use, threshold) }

@@ -3,10 +3,11 @@ import ./model { degree }
 
 // These are in the report's order. A coin may be typed in either way, and is printed in one.
 pub table Name | printed: Str   | typed: Str     | retyped: Str {
+  padded       | "02"           | "02"           | "0\u{200b}2"
+  two          | "2"            | "2"            | "\u{feff}2"
   ten          | "10"           | "10"           | " 10 "
   upper        | "12A"          | "12A"          | "12A\t"
   lower        | "12a"          | "12a"          | "\u{a0}12a"
-  two          | "2"            | "2"            | "\u{feff}2"
   accented     | "N\u{ee}mes"   | "N\u{ee}mes"   | "Ni\u{302}mes"
   quoted       | "RIC \"4\", 2" | "RIC \"4\", 2" | "RIC\u{200e} \"4\", 2 "
   spaced       | "a b"          | "a\tb"         | "a  b\t"

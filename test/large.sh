@@ -22,6 +22,17 @@ awk 'BEGIN {
 }' > many_coins
 "$PROGRAM" many_coins > out
 test "$(grep -Ec '^c[0-9]+ +5 +0\.00 +4\.00 +12$' out)" = 200000
+awk '/^c[0-9]/ && $1 != "c" listed++ { exit 1 }' out
+
+# Numbers of a million digits are listed by their value, and don't slow the sorting of the others.
+awk 'BEGIN {
+  print "coin,degrees"
+  for (zeros = "0"; length(zeros) < 1000000; ) zeros = zeros zeros
+  print "1" zeros ",90\n" zeros "200000,60"
+  for (i = 199999; i >= 0; i--) print i ",30"
+}' > long_numbers
+"$PROGRAM" long_numbers > out
+test "$(awk '$2 == 1 { print $5 }' out | uniq | tr '\n' ' ')" = '1 2 3 '
 
 # One long name doesn't pad every other row out to its width.
 awk 'BEGIN {
