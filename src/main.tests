@@ -647,6 +647,51 @@ test "a photograph that's set aside has no say in which are odd" with scenarios 
   })
 }
 
+test "numbered photographs are listed with 9 before 10, as their coins are" with scenarios {
+  input = """
+    coin,photo,degrees
+    c10,IMG_10,2
+    c10,IMG_9,181
+    c10,IMG_100,358
+    c9,IMG_11,91
+    c9,IMG_8,0
+    c9,IMG_10,1
+    c2,IMG_7,60
+    """
+
+  with_tool(() => {
+    expect run_command("--turn IMG_9", input: input) == with_rules("""
+      coin  readings  average  spread  hour
+      c2           1    60.00    0.00  2
+      c9           3    30.66   91.00  1
+      c10          3     0.33    4.00  12 (corrected)
+
+      coin  photo    readings  average  spread  note
+      c9    IMG_8           1     0.00    0.00  -
+      c9    IMG_10          1     1.00    0.00  -
+      c9    IMG_11          1    91.00    0.00  odd
+      c10   IMG_9           1     1.00    0.00  turned
+      c10   IMG_10          1     2.00    0.00  -
+      c10   IMG_100         1   358.00    0.00  -
+      """)
+  })
+}
+
+test "a correction leaves alone a photograph that differs only in leading zeros" with scenarios {
+  with_tool(() => {
+    input = "coin,photo,degrees\na,p7,180\na,p07,2\na,p6,4\na,p7,184\na,p07,6"
+    expect run_command("--turn p7", input: input) == with_rules("""
+      coin  readings  average  spread  hour
+      a            5     3.20    6.00  12 (corrected)
+
+      coin  photo  readings  average  spread  note
+      a     p6            1     4.00    0.00  -
+      a     p07           2     4.00    4.00  -
+      a     p7            2     2.00    4.00  turned
+      """)
+  })
+}
+
 test "a bad reading is a mistake, even if it's set aside" with scenarios {
   with_tool(() => {
     expect run_command("--set-aside q", input: "coin,photo,degrees\na,p,5\na,q,north\n")

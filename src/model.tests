@@ -102,7 +102,7 @@ pub fn tables(rows: [Row], turned: [Text], set_aside: [Text], threshold: i128) -
 
 // One coin's lines in the table of photographs, without the coin's name.
 fn photo_lines(rows: [Row], turned: [Text], set_aside: [Text], threshold: i128) -> List<Text> {
-  names = Set.of(rows.map(row => row.photo)).keys().sorted()
+  names = in_catalog_order(rows.map(row => row.photo))
   judged = names.filter(name => not set_aside.has(name))
   after_turns = corrected_by_hand(rows, turned, [])
   readings = judged.map(name => readings_in(name, after_turns))

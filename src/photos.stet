@@ -2,6 +2,7 @@
 import ./angle { Angle, degree, half_turn }
 import ./arc { Arc, Readings }
 import ./axis { Threshold }
+import ./catalog
 import ./coins { Coin, Entry, Measurement }
 import ./corrections { Correction, Corrections }
 import ./odd { Limit, Peers }
@@ -11,8 +12,8 @@ part proofs/photos
 // What one photograph shows of one coin, after any turn.
 pub data Photo { name: Text, readings: Readings, correction: Correction, is_odd: Bool = false }
 
-// The readings are those in use, after the corrections. The photographs are sorted by name, and
-// include any that are set aside.
+// The readings are those in use, after the corrections. The photographs are in the catalog's order,
+// and include any that are set aside.
 pub data Review { name: Text, readings: List<Angle>, photos: List<Photo> }
 
 // What's left after deleting the rows that are set aside, and adding 180 to those that are turned.
@@ -158,7 +159,7 @@ fn grouped(sorted: [Measurement], chosen: Corrections) -> List<Photo> {
   claim are_grouped(result, sorted, chosen)
 
   runs = sorted.chunks_by(each => each.photo)
-  photos = runs.map(run => Photo {
+  var photos = runs.map(run => Photo {
     name: run[0].photo,
     readings: run.map(each => after_any_turn(each, chosen)),
     correction: chosen.for_photo(run[0].photo),
@@ -172,6 +173,7 @@ fn grouped(sorted: [Measurement], chosen: Corrections) -> List<Photo> {
   }
 
   proof runs_make_photos(runs, photos, sorted, chosen)
+  photos.sort_by(photo => catalog.sort_key(photo.name))
   photos
 }
 

@@ -54,6 +54,7 @@ awk 'BEGIN {
 }' > many_photos
 "$PROGRAM" --photos many_photos > out
 test "$(grep -Ec '^a +p[0-9]+ +1 +[0-9.]+ +0\.00 +-$' out)" = 1000000
+awk '/^a +p[0-9]/ && $2 != "p" listed++ { exit 1 }' out
 grep -Eq '^a +sideways +1 +90\.00 +0\.00 +odd$' out
 
 # One photograph shows many coins, and many photographs are named at once.
