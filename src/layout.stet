@@ -22,7 +22,7 @@ pub spec fn entries_in(input: [u8], with_photos: Bool) -> [Entry] {
 
 // Each name has just one coin, with all of that name's readings and no others.
 pub spec fn are_grouped(coins: [Coin], entries: [Entry]) -> Bool {
-  coins.strictly_sorted((a, b) => a.name < b.name)
+  coins.strictly_sorted((a, b) => catalog.comes_before(a.name, b.name))
     and (every coin in coins { coin.readings == readings_of(coin.name, entries) })
     and (every coin in coins { coin.measurements == measurements_of(coin.name, entries) })
     and every entry in entries {

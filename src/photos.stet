@@ -50,11 +50,18 @@ spec fn retyped(measured: Measurement, chosen: Corrections) -> Angle {
 
 // Each name has just one photograph, with its own correction and readings, and no others.
 pub spec fn are_grouped(photos: [Photo], measurements: [Measurement], chosen: Corrections) -> Bool {
-  photos.strictly_sorted((a, b) => a.name < b.name)
-    and (every photo in photos {
-      photo.correction == chosen.for_photo(photo.name)
-        and is_permutation(photo.readings, readings_in(photo.name, measurements, chosen))
-    })
+  are_in_order(photos) and hold_just(photos, measurements, chosen)
+}
+
+spec fn are_in_order(photos: [Photo]) -> Bool {
+  photos.strictly_sorted((a, b) => catalog.comes_before(a.name, b.name))
+}
+
+spec fn hold_just(photos: [Photo], measurements: [Measurement], chosen: Corrections) -> Bool {
+  (every photo in photos {
+    photo.correction == chosen.for_photo(photo.name)
+      and is_permutation(photo.readings, readings_in(photo.name, measurements, chosen))
+  })
     and every each in measurements {
       any photo in photos { photo.name == each.photo }
     }
@@ -178,7 +185,7 @@ fn grouped(sorted: [Measurement], chosen: Corrections) -> List<Photo> {
 }
 
 fn judged(take photos: List<Photo>, limit: Limit) -> List<Photo> {
-  proved require photos.strictly_sorted((a, b) => a.name < b.name)
+  proved require are_in_order(photos)
   claim are_the_same(result, old photos)
   claim every photo in result { photo.is_odd == is_odd_among(result, photo, limit) }
 

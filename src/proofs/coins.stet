@@ -99,7 +99,7 @@ proof fn groups_are_reordered(coins: [Coin], entries: [Entry], others: [Coin], s
   names_are_kept(others, shuffled, coins, entries)
   names = coins.map(coin => coin.name)
   other_names = others.map(coin => coin.name)
-  same_members_sorted(names, other_names, (a, b) => a < b)
+  same_members_sorted(names, other_names, (a, b) => catalog.comes_before(a, b))
 
   prove every at in 0..coins.size {
     is_permutation(coins[at].readings, others[at].readings)

@@ -47,7 +47,7 @@ proof fn runs_make_photos(
       and photos[at].readings == runs[at].map(each => retyped(each, chosen))
   }
 
-  claim are_grouped(photos, sorted, chosen)
+  claim photos.strictly_sorted((a, b) => a.name < b.name) and hold_just(photos, sorted, chosen)
 }
 
 proof fn groups_are_reordered(
@@ -99,7 +99,7 @@ proof fn same_spans(photos: [Photo], others: [Photo]) {
 }
 
 proof fn arcs_decide(photos: [Photo], at: Int, limit: Limit) {
-  require photos.strictly_sorted((a, b) => a.name < b.name), 0 <= at < photos.size
+  require are_in_order(photos), 0 <= at < photos.size
   claim is_odd_by_arcs(spans_of(photos), photos[at], limit)
     == is_odd_among(photos, photos[at], limit)
 
@@ -112,9 +112,7 @@ proof fn arcs_decide(photos: [Photo], at: Int, limit: Limit) {
 
 // Among the first so many, the arcs differ from the other photographs just by the photograph's own.
 proof fn counts_agree(photos: [Photo], at: Int, count: Int, limit: Limit) {
-  require photos.strictly_sorted((a, b) => a.name < b.name),
-    0 <= at < photos.size,
-    0 <= count <= photos.size
+  require are_in_order(photos), 0 <= at < photos.size, 0 <= count <= photos.size
   require photos[at].correction != :set_aside, arc.shortest(photos[at].readings).width < limit
   decreases count
 
