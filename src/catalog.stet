@@ -31,6 +31,26 @@ spec fn are_digits(bytes: [u8]) -> Bool {
   every byte in bytes { is_digit(byte) }
 }
 
+// Of two names that differ only in one number, the one with the smaller number is listed first.
+pub proof fn smaller_number_comes_first(start: [u8], smaller: [u8], larger: [u8], end: [u8]) {
+  require is_number(smaller), is_number(larger)
+  require value_of_digits(smaller, 10) < value_of_digits(larger, 10)
+
+  // Those are whole runs of digits.
+  require start.size == 0 or not is_digit(start[start.size - 1])
+  require end.size == 0 or not is_digit(end[0])
+  claim comes_before(start + smaller + end, start + larger + end)
+  claim not comes_before(start + larger + end, start + smaller + end)
+
+  run_ends(smaller, end)
+  run_ends(larger, end)
+  prove precedes(smaller + end, larger + end) and not precedes(larger + end, smaller + end)
+  same_start_is_skipped(start, smaller + end, larger + end)
+  same_start_is_skipped(start, larger + end, smaller + end)
+}
+
+spec fn is_number(bytes: [u8]) -> Bool { bytes.size > 0 and are_digits(bytes) }
+
 // Sorting by `sort_key` gives exactly that order.
 pub proof fn keys_decide(a: [u8], b: [u8]) {
   about comes_before

@@ -132,3 +132,26 @@ proof fn numbers_decide(a: [u8], a_rest: [u8], b: [u8], b_rest: [u8]) {
     less_before(a + a_rest, b + b_rest, size)
   }
 }
+
+proof fn run_ends(run: [u8], rest: [u8]) {
+  require are_digits(run), rest.size == 0 or not is_digit(rest[0])
+  claim (run + rest).skip(0, digits) == run.size and (run + rest)[..run.size] == run
+}
+
+proof fn same_start_is_skipped(start: [u8], a: [u8], b: [u8]) {
+  require start.size == 0 or not is_digit(start[start.size - 1])
+  decreases start.size
+  claim precedes(start + a, start + b) == precedes(a, b)
+
+  if start.size > 0 {
+    end = if is_digit(start[0]) { start.skip(0, digits) } else { 1 }
+    if is_digit(start[0]) {
+      prove end < start.size
+      prove (start + a).skip(0, digits) == end and (start + b).skip(0, digits) == end
+      prove (start + a)[..end] == (start + b)[..end]
+    }
+
+    prove (start + a)[end..] == start[end..] + a and (start + b)[end..] == start[end..] + b
+    same_start_is_skipped(start[end..], a, b)
+  }
+}
