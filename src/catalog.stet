@@ -43,10 +43,7 @@ pub proof fn smaller_number_comes_first(start: [u8], smaller: [u8], larger: [u8]
   claim not comes_before(start + larger + end, start + smaller + end)
 
   run_ends(smaller, end)
-  run_ends(larger, end)
-  prove precedes(smaller + end, larger + end) and not precedes(larger + end, smaller + end)
   same_start_is_skipped(start, smaller + end, larger + end)
-  same_start_is_skipped(start, larger + end, smaller + end)
 }
 
 spec fn is_number(bytes: [u8]) -> Bool { bytes.size > 0 and are_digits(bytes) }
@@ -57,6 +54,8 @@ pub proof fn keys_decide(a: [u8], b: [u8]) {
   claim comes_before(a, b) == (key_of(a).less(key_of(b)) or (key_of(a) == key_of(b) and a.less(b)))
 
   keys_follow_the_rule(a, b)
+
+  // The keys are equal just if the rule puts neither name first.
   keys_follow_the_rule(b, a)
 }
 
@@ -75,7 +74,6 @@ fn with_sortable_numbers(name: [u8]) -> List<u8> {
   var key = List<u8>(), at = 0
   key.reserve(2 * name.size + 1)
   while at < name.size {
-    invariant 0 <= at <= name.size
     invariant key + key_of(name[at..]) == key_of(name)
     decreases name.size - at
 

@@ -64,19 +64,11 @@ pub fn parse(input: [u8], with_photos: Bool = false) -> List<Coin> {
     any coin in coins { coin.name == entry.name }
   }
 
-  prove every j in 0..coins.size {
-    every i in 0..j { coins[i].name != coins[j].name }
-  }
-
+  prove have_different_names(coins)
   coins.sort_by(coin => catalog.sort_key(coin.name))
-  prove every j in 0..coins.size {
-    every i in 0..j { coins[i].name != coins[j].name }
-  }
 
-  prove every j in 0..coins.size {
-    every i in 0..j { not catalog.comes_before(coins[j].name, coins[i].name) }
-  }
-
+  // No two names tie, so the order is strict.
+  prove have_different_names(coins)
   prove coins.strictly_sorted((a, b) => catalog.comes_before(a.name, b.name))
   coins
 }

@@ -35,21 +35,13 @@ proof fn key_from(name: [u8], at: Int) {
     key_of(name[at..]) == [name[at]] + key_of(name[at + 1..])
   }
 
-  if is_digit(name[at]) {
-    prove name[at..].skip(0, digits) == end - at
-    prove name[at..][..end - at] == name[at..end]
-    prove name[at..end].skip(0, "0") == start - at
-    prove significant(name[at..end]) == name[start..end]
-    prove name[at..][end - at..] == name[end..]
-  }
+  if is_digit(name[at]) { prove name[at..].skip(0, digits) == end - at }
 }
 
 proof fn keys_follow_the_rule(a: [u8], b: [u8]) {
   decreases a.size
   claim key_of(a).less(key_of(b)) == precedes(a, b)
 
-  key_starts_alike(a)
-  key_starts_alike(b)
   if a.size > 0 and b.size > 0 {
     if is_digit(a[0]) and is_digit(b[0]) {
       a_end = a.skip(0, digits)
@@ -63,15 +55,7 @@ proof fn keys_follow_the_rule(a: [u8], b: [u8]) {
       keys_follow_the_rule(a[a_end..], b[b_end..])
     } else if a[0] == b[0] {
       keys_follow_the_rule(a[1..], b[1..])
-      prove key_of(a)[1..] == key_of(a[1..]) and key_of(b)[1..] == key_of(b[1..])
     }
-  }
-}
-
-proof fn key_starts_alike(name: [u8]) {
-  claim (key_of(name).size == 0) == (name.size == 0)
-  claim if name.size > 0 {
-    if is_digit(name[0]) { is_digit(key_of(name)[0]) } else { key_of(name)[0] == name[0] }
   }
 }
 
@@ -79,18 +63,6 @@ proof fn zeros_add_nothing(run: [u8]) {
   require are_digits(run)
   claim is_significant(significant(run))
   claim value_of_digits(significant(run), 10) == value_of_digits(run, 10)
-
-  value_after_zeros(run, run.skip(0, "0"))
-}
-
-proof fn value_after_zeros(run: [u8], count: Int) {
-  require 0 <= count <= run.size, every at in 0..count { run[at] == '0' }
-  decreases run.size
-  claim value_of_digits(run[count..], 10) == value_of_digits(run, 10)
-
-  if run.size > 0 {
-    value_after_zeros(run[..run.size - 1], min(count, run.size - 1))
-  }
 }
 
 // With no leading zeros, the shorter number is the smaller, and then the first digit that differs.
@@ -106,11 +78,6 @@ proof fn digits_decide(a: [u8], b: [u8]) {
     a_start = a[..a.size - 1]
     b_start = b[..b.size - 1]
     digits_decide(a_start, b_start)
-    if a_start == b_start {
-      less_past(a, b, a.size - 1)
-    } else if a.size == b.size {
-      less_before(a, b, a.size - 1)
-    }
   }
 }
 
@@ -121,16 +88,7 @@ proof fn numbers_decide(a: [u8], a_rest: [u8], b: [u8], b_rest: [u8]) {
   claim left.less(right) == if a == b { a_rest.less(b_rest) } else { is_smaller(a, b) }
 
   size = min(a.size, b.size)
-  prove left[..size] == right[..size]
   less_past(left, right, size)
-  if a == b {
-    less_past(left, right, 2 * size + 1)
-    prove left[2 * size + 1..] == a_rest and right[2 * size + 1..] == b_rest
-  } else if a.size == b.size {
-    less_past(left, right, size + 1)
-    prove left[size + 1..] == a + a_rest and right[size + 1..] == b + b_rest
-    less_before(a + a_rest, b + b_rest, size)
-  }
 }
 
 proof fn run_ends(run: [u8], rest: [u8]) {
@@ -145,13 +103,6 @@ proof fn same_start_is_skipped(start: [u8], a: [u8], b: [u8]) {
 
   if start.size > 0 {
     end = if is_digit(start[0]) { start.skip(0, digits) } else { 1 }
-    if is_digit(start[0]) {
-      prove end < start.size
-      prove (start + a).skip(0, digits) == end and (start + b).skip(0, digits) == end
-      prove (start + a)[..end] == (start + b)[..end]
-    }
-
-    prove (start + a)[end..] == start[end..] + a and (start + b)[end..] == start[end..] + b
     same_start_is_skipped(start[end..], a, b)
   }
 }

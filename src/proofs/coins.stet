@@ -14,6 +14,12 @@ spec fn holds(by_name: Map<Text, Group>, entries: [Entry]) -> Bool {
     }
 }
 
+spec fn have_different_names(coins: [Coin]) -> Bool {
+  every at in 0..coins.size {
+    every earlier in 0..at { coins[earlier].name != coins[at].name }
+  }
+}
+
 spec fn cells(row: [Text]) -> [List<u8>] { row.map(cell => cell.bytes) }
 
 // The reader is as `csv.reader` made it, apart from how far it has read.

@@ -30,8 +30,6 @@ proof fn one_more_run(first: [Measurement], rest: [Measurement], later: [List<Me
   require every each in first { each.photo == first[0].photo }
   require every each in rest { first[0].photo < each.photo }
   claim are_runs_of([first] + later, first + rest)
-
-  filter_none(rest, each => each.photo == first[0].photo)
 }
 
 proof fn runs_make_photos(
