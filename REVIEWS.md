@@ -38,3 +38,53 @@ a catalog. Rows are written as `coin,degrees`, unless it says otherwise.
    gets 12 o'clock from two readings. With an LF in place of that CR, the file is refused. This goes
    against the aim of rule 7 in NOTES.md. It isn't counted as a bug because it takes a file of mixed line
    ends with every lone CR between the two quotes: one anywhere outside quotes stops the run.
+
+## 2027-01-06, of 7fd2951
+
+**One small bug found, in a refusal.** No wrong hour and no lost reading.
+
+### The bug: a stray quote is blamed on a later row that has no mistake
+```sh
+printf 'coin,degrees,note\na,2,"\nb,90,\nc,180,"chipped, bent"\n' | tmp/main
+```
+Line 2 has a ditto mark as its note. Line 4 has a note with a comma, quoted as README.md allows.
+
+- **The right answer** is exit 1, naming line 2. Each row is one line, and line 2 is the only one that
+  can't be read: without its ditto mark, the file is accepted. NOTES.md says that such a row "is named"
+  (rule 7), and that "the first mistake in the file stops the run".
+- **The program** exits with 1, and says `line 4: there's text after a cell's closing quote`. Line 4 has
+  no such text, and line 2 isn't mentioned. With the quoted note on line 5000, it names line 5000, so the
+  user has no clue where to look. An unclosed note, such as `"worn`, does the same. It does name line 2
+  if no other quote follows, or if the next one is another ditto mark.
+
+### What was tried, on the built program
+This review looked where the last one didn't. Apart from the bug, and the cases further down, all was right.
+- Refusals: the line that's named after blank rows, CR LF and quotes, a file with two mistakes, escape
+  codes in a bad reading, and a list of 40,000 unknown photographs.
+- Names: 202,059 with accents or Hangul, each in three equivalent spellings, against Python's Unicode
+  tables. Wide and combining characters in a column. Every character but NUL and LF in a name given to
+  `--turn`. Only the 128 private-use ones from U+10FE80 to U+10FEFF can't be matched there (exit 2),
+  which isn't counted, since no real name has them.
+- Input and output: a terminal, a named pipe with a slow writer, non-blocking pipes, a slow reader, a
+  folder, odd file names, a limit on the report's size, and a closed or full standard error.
+- Options: joined, abbreviated and missing values, two files, and odd ways to write a threshold.
+- Size: a name of a million letters at each end and in the middle of sorted and shuffled files, two million
+  equal readings, five million blank rows, and 500,000 rows with long URLs as names. The worst took 5.8 s.
+
+### For the owner to decide
+These go on from the five above. All but the first exit with 0.
+
+6. **Should a file that isn't UTF-8 be refused with a line number?** One `Nîmes` saved in a Windows
+   encoding, as in `printf 'coin,degrees\na,1\nN\356mes,5\n'`, gives only `the input isn't UTF-8 text`, even
+   if an earlier row has a mistake too. Rule 7 could be read as asking for the line. It isn't counted as a
+   bug, since an encoding is fairly a mistake of the whole file.
+7. **Should a reading with another program's rounding error count as a tie?** `a,10` and `a,20` give
+   `1 (tie)`, but `a,10` and `a,19.999999999999996` give 12 o'clock. Readings are taken exactly as written,
+   by rule 4. But SPEC.md's "tiny arithmetic errors" might include those of the measuring software.
+8. **Should `--photos` list a coin whose photographs drift?** Three at 0, 25 and 50 are nearest to 12, 1 and
+   2 o'clock, and the outer two disagree. The report gives 1 o'clock and `No photograph is odd.`, since
+   none disagrees with more than half of the others.
+9. **Is it acceptable that a decimal comma can pass for a note?** Under `coin,degrees,note`, the row
+   `a,172,5` is read as 172 with the note `5`. NOTES.md says that a decimal comma is refused, but here a
+   missing last cell hides it. The reading is off by less than a degree, which matters only near halfway
+   between two hours, or near the threshold.
