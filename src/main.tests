@@ -126,6 +126,36 @@ test "ditto marks can't hide an upside-down photograph" with scenarios {
   })
 }
 
+// A whole run that refuses the file.
+fn refused_with(message: Str) -> CommandResult {
+  CommandResult { exit_code: 1, stderr: "die-axis: {message}\n" }
+}
+
+test "a ditto mark isn't taken for a coin or a photograph" with scenarios {
+  with_tool(() => {
+    expect run_command("", input: "coin,degrees\na,1\n\"\"\"\",181\n")
+      == refused_with("line 3: a ditto mark isn't a name, so write out the coin's")
+    expect run_command("--photos", input: "coin,photo,degrees\na,p1,1\na, \u{201d} ,181\n")
+      == refused_with("line 3: a ditto mark isn't a name, so write out the photograph's")
+  })
+}
+
+test "a name may have a quote in it, and an unused column may have a ditto mark" with scenarios {
+  input = [
+    "coin,photo,degrees,note",
+    `"2"" tray",p1,10,"chipped, bent"`,
+    "O'Neil 1,\u{3003},90,\"\"\"\"",
+  ].join("\r\n")
+
+  with_tool(() => {
+    expect run_command("", input: input + "\r\n") == with_plain_rules("""
+      coin      readings  average  spread  hour
+      2" tray          1    10.00    0.00  12
+      O'Neil 1         1    90.00    0.00  3
+      """)
+  })
+}
+
 test "a missing file is named" with scenarios {
   with_tool(() => {
     expect run_command("x")
