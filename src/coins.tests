@@ -1,5 +1,6 @@
 import tasks
 import ./angle { degree }
+import ./sheet
 
 fn coin(name: Str, degrees: [Int]) -> Coin {
   Coin { name, readings: degrees.map(whole => Angle(degree * whole)) }
@@ -136,6 +137,34 @@ test "the photographs need one column and a name in each row, but only if they'r
 
   expect problem_with(input, with_photos: true) == problem
   expect parse(input) == [coin("a", [1])]
+}
+
+table Piece      | text: Str  | is_mark: Bool {
+  double_quote   | "\""       | true
+  apostrophe     | "'"        | true
+  opening_quote  | "\u{201c}" | true
+  closing_quote  | "\u{201d}" | true
+  ditto          | "\u{3003}" | true
+  space          | " "        | false
+  no_break_space | "\u{a0}"   | false
+  joiner         | "\u{200d}" | false
+}
+
+type Pieces = List<Piece> where it.any(piece => piece.is_mark)
+
+test "ditto marks alone are no name, but may be in a name or in another column" (pieces: Pieces) {
+  marks = pieces.map(piece => piece.text).join("")
+  header = "coin,photo,degrees,note\n"
+  ditto = sheet.cell(marks, false)
+  refusal = "line 2: a ditto mark isn't a name, so write out the"
+  expect problem_with("{header}{ditto},p,1,") == "{refusal} coin's"
+  expect problem_with("{header}a,{ditto},1,", with_photos: true) == "{refusal} photograph's"
+  expect parse("{header}a,{ditto},1,{ditto}") == [coin("a", [1])]
+
+  for other in ["2", "do.", "\u{2019}", "\u{2033}"] {
+    name = sheet.cell(marks + other + marks, false)
+    expect problem_with("{header}{name},{name},1,{ditto}", with_photos: true) is none
+  }
 }
 
 // How a cell might be typed by hand. Only the first two are quoted correctly.

@@ -115,7 +115,12 @@ spec fn heading_of(cell: [u8]) -> [u8] {
 }
 
 spec fn name_of(cell: [u8]) -> Text? {
-  if is_text(cell) { name_in(cell) } else { none }
+  if is_text(cell) and name_in(cell) is some(name) and names_something(name) { name } else { none }
+}
+
+// Ditto marks only point to another row, so a name needs more than those and spaces.
+spec fn names_something(name: [u8]) -> Bool {
+  any char in utf8_chars(name) { not utf8_chars(" \"'\u{201c}\u{201d}\u{3003}").has(char) }
 }
 
 spec fn reading_of(cell: [u8]) -> Angle? {
