@@ -42,6 +42,8 @@
   since they can't be seen. They include soft hyphens, direction marks, variation selectors and
   joiners, so a Persian or Indic name is printed without its joiners. A name with nothing left is no
   name.
+- A ditto mark is refused, and never filled in from the row above. Only the file's names are checked
+  for that, so `--turn '"'` is refused as a photograph that's in no row.
 - Any run of spaces or tabs in a name, including no-break and thin spaces, counts as one plain space.
 - The headings may be in any case and any position, but each has to appear just once. `photo` is
   only looked for with `--photos`, `--turn` or `--set-aside`, and every row then needs a name there.

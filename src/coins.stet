@@ -24,6 +24,8 @@ pub type Problem =
   | joined_lines(line: Size)
   | no_name(line: Size)
   | no_photo(line: Size)
+  | ditto_name(line: Size)
+  | ditto_photo(line: Size)
   | bad_reading(line: Size, cell: Text, reason: angle.ParseError)
 
 pub fn Problem.message(self) -> Text {
@@ -37,6 +39,8 @@ pub fn Problem.message(self) -> Text {
       "line {line}: a quote isn't closed on this line, and each row has to be one line"
     :no_name(line) => "line {line}: the coin has no name"
     :no_photo(line) => "line {line}: the photograph has no name"
+    :ditto_name(line) => "line {line}: a ditto mark isn't a name, so write out the coin's"
+    :ditto_photo(line) => "line {line}: a ditto mark isn't a name, so write out the photograph's"
     :bad_reading(line, cell, reason) => "line {line}: the reading \"{cell}\" {reason.message}"
   }
 }
@@ -200,10 +204,12 @@ fn read_row(row: [Text], line: Size, columns: Columns) -> (Text, Angle, Measurem
   if row.size != columns.count { fail csv.ParseError { line, kind: :wrong_cell_count } }
 
   name = name_in(row[columns.name]) else fail Problem.no_name(line)
+  if is_ditto(name) { fail Problem.ditto_name(line) }
   cell = unicode.trim(row[columns.degrees])
   reading = angle.parse(cell) catch reason { fail Problem.bad_reading(line, cell, reason) }
   photo_column = columns.photo else return (name, reading, none)
   photo = name_in(row[photo_column]) else fail Problem.no_photo(line)
+  if is_ditto(photo) { fail Problem.ditto_photo(line) }
   (name, reading, Measurement { photo, reading })
 }
 
@@ -220,6 +226,11 @@ fn refuse_joined_lines(row: [Text], line: Size) {
 pub fn name_in(cell: Str) -> Text? {
   name = unicode.nfc(as_seen(cell))
   if name.is_empty() { none } else { name }
+}
+
+// As a name of its own, a ditto mark would take a reading away from the row that it points to.
+fn is_ditto(name: Str) -> Bool {
+  name.chars.all(char => char is ' ' | '"' | '\'' | '\u{201c}' | '\u{201d}' | '\u{3003}')
 }
 
 // Keeps the visible characters, with one plain space wherever there was whitespace between them.

@@ -119,8 +119,10 @@ spec fn name_of(cell: [u8]) -> Text? {
 }
 
 // Ditto marks only point to another row, so a name needs more than those and spaces.
-spec fn names_something(name: [u8]) -> Bool {
-  any char in utf8_chars(name) { not utf8_chars(" \"'\u{201c}\u{201d}\u{3003}").has(char) }
+spec fn names_something(name: Str) -> Bool {
+  any char in name.chars {
+    char is not ' ' | '"' | '\'' | '\u{201c}' | '\u{201d}' | '\u{3003}'
+  }
 }
 
 spec fn reading_of(cell: [u8]) -> Angle? {
