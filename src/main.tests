@@ -131,6 +131,18 @@ fn refused_with(message: Str) -> CommandResult {
   CommandResult { exit_code: 1, stderr: "die-axis: {message}\n" }
 }
 
+const unclosed = "a quote isn't closed on this line, and each row has to be one line"
+
+test "two ditto marks can't swallow a reading, whatever ends the line between them" with scenarios {
+  end = each("\n", "\r\n", "\r")
+  with_tool(() => {
+    expect run_command("", input: "coin,degrees,note\na,1,\"{end}a,181,\"\na,2,x\n")
+      == refused_with("line 2: {unclosed}")
+    expect run_command("", input: "coin,degrees,\"{end}a,181,\"\na,2,x\n")
+      == refused_with("line 1: {unclosed}")
+  })
+}
+
 test "a ditto mark isn't taken for a coin or a photograph" with scenarios {
   with_tool(() => {
     expect run_command("", input: "coin,degrees\na,1\n\"\"\"\",181\n")
@@ -423,7 +435,6 @@ test "the first bad row is named by its line, wherever it is" (
   above: List<sheet.Row>,
   below: List<sheet.Row>,
 ) with scenarios {
-  unclosed = "a quote isn't closed on this line, and each row has to be one line"
   mistakes: List<(Text, Text)> = [
     (layout.line(" ", "1", ""), "the coin has no name"),
     (layout.line("", "", "1.jpg"), "the coin has no name"),
