@@ -176,6 +176,12 @@ table Typing | pattern: Str {
   unopened   | `_"`
 }
 
+table LineEnd | text: Str {
+  lf          | "\n"
+  crlf        | "\r\n"
+  cr          | "\r"
+}
+
 // A slip in one column of a line, which has a name, a reading and a note.
 type Column = Int where 0 <= it < 3
 type Typings = List<Typing> where 2 <= it.size <= 6
@@ -185,17 +191,18 @@ test "each line's reading is counted or the file is refused, wherever quotes str
   column: Column,
   other_column: Column,
   is_moved: [Bool; 6],
+  ends: [LineEnd; 6],
 ) {
   var input = ""
   for at, typing in typings {
     var cells: List<Text> = if at == 0 { ["coin", "degrees", "note"] } else { ["a", "{at}", "x"] }
     edit cell = cells[if is_moved[at] { other_column } else { column }]
     cell = typing.pattern.replace("_", cell)
-    input.add(cells.join(",") + "\n")
+    input.add(cells.join(",") + ends[at].text)
   }
 
   measured = parse(input) catch _ {
-    expect typings.any(typing => typing is not :plain | :quoted)
+    expect typings.any(typing => typing is not :plain | :quoted) or ends[..typings.size].has(:cr)
     return
   }
 

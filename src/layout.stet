@@ -82,7 +82,7 @@ spec fn is_header(row: [List<u8>], with_photos: Bool) -> Bool {
 }
 
 spec fn has_line_break(row: [List<u8>]) -> Bool {
-  any cell in row { cell.has('\n') }
+  any cell in row { cell.has('\n') or cell.has('\r') }
 }
 
 // The column that has this heading, if just one does.
