@@ -23,6 +23,7 @@
 10. Being odd never changes a coin's result.
 11. Of two names that differ only in one number, the one with the smaller number is listed first.
 12. Where a coin or a photograph is listed never changes its cells. `7` and `007` are two names.
+13. Stray quotes never lose a reading, whatever the line ends are.
 
 ## Other rules
 - The average is the ordinary mean along the shortest arc that holds the readings, and not the sum
@@ -30,7 +31,8 @@
 - A reading beyond one turn is a mistake, since 1800 is more likely 180.0 than five turns.
 - An ambiguous coin shows no average.
 - Names that only look alike, such as a Greek `Α` and a Latin `A`, are different names.
-- A note that runs over several lines is refused, even if it's quoted correctly.
+- A note that runs over several lines is refused, even if it's quoted correctly. A lone CR counts as a
+  line break there. A row whose cells hold only spaces and line breaks is blank, and is skipped.
 - Photographs' names, in the file and in the options, follow the same rules as coins' names.
 - Both tables list names as a catalog does. From the left, two runs of the digits 0 to 9 are compared
   as whole numbers, however long, and anything else character by character. A name that runs out

@@ -218,7 +218,7 @@ fn read_row(row: [Text], line: Size, columns: Columns) -> (Text, Angle, Measurem
 fn refuse_joined_lines(row: [Text], line: Size) {
   claim fails == has_line_break(cells(row))
 
-  if row.any(cell => cell.has('\n')) { fail Problem.joined_lines(line) }
+  if row.any(cell => cell.has('\n') or cell.has('\r')) { fail Problem.joined_lines(line) }
 }
 
 // A difference that can't be seen mustn't split a coin in two, since each half would get an hour

@@ -23,6 +23,11 @@ test "a spreadsheet's export is read" {
 
 test "a line of spaces is blank" { expect parse("coin,degrees\na,1\n  \n") == [coin("a", [1])] }
 
+test "a row is blank even if there are line breaks among its spaces" {
+  end = each("\n", "\r\n", "\r")
+  expect parse("coin,degrees\na,1\n\" {end}\",\na,2") == [coin("a", [1, 2])]
+}
+
 test "case tells names apart, but outer spaces and how an accent was typed don't" {
   expect parse("coin,degrees\n12a,1\n12A,2\n 12a\u{a0},3\nN\u{ee}mes,4\nNi\u{302}mes,5")
     == [coin("12A", [2]), coin("12a", [1, 3]), coin("Nîmes", [4, 5])]
