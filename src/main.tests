@@ -143,6 +143,15 @@ test "two ditto marks can't swallow a reading, whatever ends the line between th
   })
 }
 
+test "a stray quote is blamed on its own line, and not on a later row's quote" with scenarios {
+  ditto = "coin,degrees,note\na,2,\"\nb,90,\nc,180,\"chipped, bent\"\n"
+  note = "coin,degrees,note\r\na,2,\"fine, toned\"\r\n\r\nb,90,\"worn\r\nc,180,\r\n\"d, e\",5,\r\n"
+  with_tool(() => {
+    expect run_command("", input: ditto) == refused_with("line 2: {unclosed}")
+    expect run_command("", input: note) == refused_with("line 4: {unclosed}")
+  })
+}
+
 test "a ditto mark isn't taken for a coin or a photograph" with scenarios {
   with_tool(() => {
     expect run_command("", input: "coin,degrees\na,1\n\"\"\"\",181\n")
