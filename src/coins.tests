@@ -214,6 +214,57 @@ test "each line's reading is counted or the file is refused, wherever quotes str
   expect measured == [coin("a", List.filled_by(typings.size - 1, at => at + 1))]
 }
 
+const unclosed = "a quote isn't closed on this line, and each row has to be one line"
+
+// A line below the header, and what's wrong with it when it's read by itself.
+table Line    | text: Str         | mistake: Str? {
+  plain       | `a,1,`            | none
+  quoted      | `"a, b",1,"x, y"` | none
+  saved_ditto | `a,1,""""`        | none
+  empty       | ""                | none
+  ditto_name  | `",1,`            | unclosed
+  ditto_note  | `a,1,"`           | unclosed
+  open_note   | `"a",1,"2"" worn` | unclosed
+  lone_cr     | "a,1,\"\rb,\"x\"" | unclosed
+  after_quote | `a,1,"worn" x`    | "there's text after a cell's closing quote"
+  bare_quote  | `a,1,2" tray`     | "an unquoted cell contains a quote"
+  bare_cr     | "a,1,\rb,1,\""    | "a CR isn't followed by an LF"
+  short       | "a,1"             | "a row has a different number of cells than the header"
+  nameless    | ",1,"             | "the coin has no name"
+  too_far     | "a,361,"          | `the reading "361" isn't between -360 and 360`
+}
+
+// The header and a good row come first, so the first of these lines is line 3.
+fn file_of(lines: [Line], has_crlf: Bool) -> Text {
+  end = if has_crlf { "\r\n" } else { "\n" }
+  "coin,degrees,note{end}a,0," + lines.map(line => end + line.text).join("")
+}
+
+fn first_mistake(lines: [Line]) -> Text? {
+  for at, line in lines {
+    if line.mistake is some(mistake) { return "line {at + 3}: {mistake}" }
+  }
+
+  none
+}
+
+test "a refusal names the first line with a mistake, whatever the later lines hold" (
+  lines: List<Line>,
+  has_crlf: Bool,
+) {
+  // Each line gets its turn at the top, so that an early mistake doesn't leave the rest untried.
+  for start in 0..=lines.size {
+    expect problem_with(file_of(lines[start..], has_crlf)) == first_mistake(lines[start..])
+  }
+}
+
+test "a quote that's left open in the header is named, whatever the later lines hold" (
+  lines: List<Line>,
+) {
+  below = lines.map(line => "\n" + line.text).join("")
+  expect problem_with("\ncoin,degrees,\"note" + below) == "line 2: {unclosed}"
+}
+
 // Changes one byte of a valid input, or truncates the input there.
 test "damaged input doesn't crash or hang the reader" (position: u16, new_byte: u8?) {
   var input = copy "coin,photo,degrees\r\n\"a,\"\"é\",1,-12.5\n,,\nb,2,360\n".bytes
