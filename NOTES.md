@@ -24,6 +24,7 @@
 11. Of two names that differ only in one number, the one with the smaller number is listed first.
 12. Where a coin or a photograph is listed never changes its cells. `7` and `007` are two names.
 13. Stray quotes never lose a reading, whatever the line ends are.
+14. A refusal that names a line names the first one with a mistake.
 
 ## Other rules
 - The average is the ordinary mean along the shortest arc that holds the readings, and not the sum
@@ -55,6 +56,8 @@
   is refused.
 - The first mistake in the file stops the run, and no coin is reported. So does a file with no
   readings.
+- Lines are numbered by their LFs, so a lone CR doesn't start a new number. A quote that's open at an
+  LF, a CR or the end of the file gets one message, for its own line, whatever comes after it.
 - A coin with one reading gets an hour, and a spread of 0.
 - Scattered readings, such as 0, 120 and 240, are ambiguous too, though no two are opposite.
 - If a name in a table has over 200 characters, that table's columns aren't lined up, and its cells

@@ -269,7 +269,7 @@ fn next_filled_row(edit rows: csv.Reader) -> Bool {
     filled_rows((old rows).remaining()).size == 0 and rows.remaining() == ""
   }
 
-  while rows.next() {
+  while next_row(edit rows) {
     invariant is_ready(rows)
     invariant is_csv(rows.remaining()) == is_csv((old rows).remaining())
     invariant filled_rows(rows.remaining()) == filled_rows((old rows).remaining())
@@ -278,6 +278,16 @@ fn next_filled_row(edit rows: csv.Reader) -> Bool {
   }
 
   false
+}
+
+// An open quote takes in the lines below it, and csv finds fault with whichever has the next quote.
+// The cells that it had read by then show whether it had left the row's own line.
+fn next_row(edit rows: csv.Reader) -> Bool {
+  rows.next() catch error {
+    if error.kind is :unclosed_quote { fail Problem.joined_lines(rows.line) }
+    refuse_joined_lines(rows.row, rows.line)
+    fail error
+  }
 }
 
 fn find_column(headings: [Text], name: Str) -> Size? {

@@ -78,7 +78,7 @@ test "a row that can't be read is named" {
   expect problem_with("coin,degrees\na,1800")
     == `line 2: the reading "1800" isn't between -360 and 360`
   expect problem_with("coin,degrees\na,1\n,2") == "line 3: the coin has no name"
-  expect problem_with("coin,degrees\n\"a,1") == "line 2: a quote isn't closed"
+  expect problem_with("coin,degrees\n\"a,1") == "line 2: {unclosed}"
 }
 
 test "a decimal comma or a missing cell isn't taken for a reading" {
