@@ -177,6 +177,20 @@ test "a name may have a quote in it, and an unused column may have a ditto mark"
   })
 }
 
+test "a letter that isn't UTF-8 is named by its line, unless an earlier one has a mistake"
+    with scenarios {
+  (above, message) = each(
+    ("a,1\nN", "line 3: the input isn't UTF-8 text"),
+    ("a,x\nN", `line 2: the reading "x" isn't a plain decimal number, such as 172.5`),
+    ("a,1\n\"N\"x", "line 3: the input isn't UTF-8 text"),
+  )
+
+  with_tool(() => {
+    scenarios.write_file("latin.csv", concat(["coin,degrees\n{above}", [0xee], "mes,5\n"]))
+    expect run_command("latin.csv") == refused_with(message)
+  })
+}
+
 test "a missing file is named" with scenarios {
   with_tool(() => {
     expect run_command("x")
