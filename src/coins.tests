@@ -265,6 +265,40 @@ test "a quote that's left open in the header is named, whatever the later lines 
   expect problem_with("\ncoin,degrees,\"note" + below) == "line 2: {unclosed}"
 }
 
+// Each of these is wrong wherever it's put among ASCII characters.
+table Garble | bytes: [u8] {
+  latin_1    | [0xee]
+  stray_tail | [0x80]
+  cut_short  | [0xe2, 0x80]
+  overlong   | [0xc0, 0x8a]
+  surrogate  | [0xed, 0xa0, 0x80]
+}
+
+type FewLines = List<Line> where it.size <= 5
+
+test "bytes that aren't UTF-8 are named by their line, unless an earlier one has a mistake" (
+  lines: FewLines,
+  has_crlf: Bool,
+  garble: Garble,
+  is_repeated: Bool,
+) {
+  file = file_of(lines, has_crlf)
+  ending = if is_repeated { concat(["\n", garble.bytes]) } else { [] }
+  for at in 0..=file.size {
+    line = file[..at].count("\n") + 1
+    expected =
+      first_mistake(lines[..max(line - 3, 0)]) else "line {line}: the input isn't UTF-8 text"
+    expect problem_with(concat([file[..at], garble.bytes, file[at..], ending])) == expected
+  }
+}
+
+test "a wrong header is named before a later line's encoding, but a lack of readings isn't" {
+  expect parse(concat(["coin,radians\n", [0xee]])) fails :bad_header
+  expect parse(concat(["coin,degrees\n", [0xee]]), true) fails :no_photo_column
+  above = each("\n \n", "\u{feff}coin,degrees\r\n,\r\n", "coin,degrees\nN\u{ee}mes,1\n\u{ee}")
+  expect problem_with(concat([above, [0xee]])) == "line 3: the input isn't UTF-8 text"
+}
+
 // Changes one byte of a valid input, or truncates the input there.
 test "damaged input doesn't crash or hang the reader" (position: u16, new_byte: u8?) {
   var input = copy "coin,photo,degrees\r\n\"a,\"\"é\",1,-12.5\n,,\nb,2,360\n".bytes
