@@ -58,6 +58,8 @@
   readings.
 - Lines are numbered by their LFs, so a lone CR doesn't start a new number. A quote that's open at an
   LF, a CR or the end of the file gets one message, for its own line, whatever comes after it.
+- A line that isn't UTF-8 is refused for that, whatever else is wrong with it. A wrong first row above
+  it is refused first, but having no readings above it is no mistake.
 - A coin with one reading gets an hour, and a spread of 0.
 - Scattered readings, such as 0, 120 and 240, are ambiguous too, though no two are opposite.
 - If a name in a table has over 200 characters, that table's columns aren't lined up, and its cells

@@ -16,7 +16,7 @@ pub data Measurement { photo: Text, reading: Angle }
 pub Measurement is Ordered
 
 pub type Problem =
-  | not_utf8
+  | not_utf8(line: Size)
   | no_readings
   | bad_header
   | no_photo_column
@@ -30,7 +30,7 @@ pub type Problem =
 
 pub fn Problem.message(self) -> Text {
   match self {
-    :not_utf8 => "the input isn't UTF-8 text"
+    :not_utf8(line) => "line {line}: the input isn't UTF-8 text"
     :no_readings => "the input has no readings"
     :bad_header => "the first row has to name these two columns, once each: coin,degrees"
     :no_photo_column => "the first row has to name the column photo, once"
@@ -51,11 +51,13 @@ pub fn parse(input: [u8], with_photos: Bool = false) -> List<Coin> {
   claim succeeds == is_valid(input, with_photos)
   claim if succeeds { are_grouped(result, entries_in(input, with_photos)) }
 
-  text = input.utf8() else fail Problem.not_utf8
+  // A mistake above the first line that isn't UTF-8 has to be named first.
+  text = leading_text(input)
   by_name = readings_by_name(text, with_photos) catch csv.ParseError(error) {
     fail Problem.bad_csv(error)
   }
 
+  if text.size < input.size { fail Problem.not_utf8(text.count("\n") + 1) }
   if by_name.is_empty() { fail Problem.no_readings }
 
   var coins = by_name.map((name, group) => Coin {
@@ -105,6 +107,18 @@ pub proof fn order_is_ignored(
   }
 }
 
+// The whole input, or else the lines above the first one that isn't UTF-8.
+fn leading_text(input: [u8]) -> Str {
+  claim if is_utf8(input) { result.bytes == input } else { result.size < input.size }
+
+  end = match input.find_invalid_utf8() {
+    none => input.size
+    some(at) => input[..at].find_last('\n').map(line_end => line_end + 1) else 0
+  }
+
+  input[..end].utf8() else panic("text that's cut after an LF is still text")
+}
+
 // What has been read of one coin so far.
 data Group { readings: List<Angle> = [], measurements: List<Measurement> = [] }
 
@@ -113,7 +127,7 @@ fn readings_by_name(text: Str, with_photos: Bool) -> Map<Text, Group> {
   claim if succeeds { holds(result, entries_in(text, with_photos)) }
 
   var rows = csv.reader(text, ',')
-  if not next_filled_row(edit rows) { fail Problem.no_readings }
+  if not next_filled_row(edit rows) { return Map() }
 
   spec header = cells(rows.row)
   spec body = filled_rows(rows.remaining())

@@ -109,11 +109,11 @@ test "a file that isn't a list of readings is refused" {
   expect parse(each("", " \n", "coin,degrees\n")) fails :no_readings
   expect parse(each("a,1\n", "coin,radians\na,1", "coin;degrees\na;1")) fails :bad_header
   expect parse("coin,degrees,Degrees\na,1,2") fails :bad_header
-  expect parse([0xff]) fails :not_utf8
+  expect parse([0xff]) fails :not_utf8(1)
 }
 
 test "each other refusal says what's wrong" {
-  expect problem_with([0xff]) == "the input isn't UTF-8 text"
+  expect problem_with([0xff]) == "line 1: the input isn't UTF-8 text"
   expect problem_with("coin,degrees\n") == "the input has no readings"
   expect problem_with("a,1")
     == "the first row has to name these two columns, once each: coin,degrees"
