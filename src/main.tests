@@ -576,6 +576,38 @@ test "a threshold below 30 is the limit for photographs too" with scenarios {
   })
 }
 
+test "every spread has as many places as the threshold, in both tables" with scenarios {
+  input = "coin,photo,degrees\na,p,0\na,p,120.126\nb,p,0\nb,q,120.1249\nc,p,10\nc,q,20\n"
+  tables = """
+    coin  readings  average   spread  hour
+    a            2        -  120.126  ambiguous
+    b            2    60.06  120.124  2
+    c            2    15.00   10.000  1 (tie)
+
+    coin  photo  readings  average   spread  note
+    a     p             2        -  120.126  odd
+    b     p             1     0.00    0.000  odd
+    b     q             1   120.12    0.000  odd
+    """
+
+  with_tool(() => {
+    expect run_command("-t 120.1250 --photos", input: input) == with_rules(tables, "120.125")
+  })
+}
+
+test "zeros at the end of a threshold add no places to a spread" with scenarios {
+  input = "coin,degrees\na,0\na,120.509\nb,0\nb,120.499\n"
+  coin_table = """
+    coin  readings  average  spread  hour
+    a            2        -  120.50  ambiguous
+    b            2    60.24  120.49  2
+    """
+
+  with_tool(() => {
+    expect run_command("-t 120.500", input: input) == with_plain_rules(coin_table, "120.5")
+  })
+}
+
 test "it says so if no photograph is odd" with scenarios {
   with_tool(() => {
     input = "coin,photo,degrees\na,p,345\na,q,14.99\nb,p,180\n"
