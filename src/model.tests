@@ -18,7 +18,9 @@ pub fn line(name: Str, readings: [i128], threshold: i128) -> Text {
   }
 
   count = readings.size
-  if spread >= threshold { return "{name} {count} - {two_places(spread)} ambiguous" }
+  (_, fraction) = in_short(threshold).cut('.')
+  shown = cut_to(spread, max(2, (fraction else "").size))
+  if spread >= threshold { return "{name} {count} - {shown} ambiguous" }
 
   // The readings may reach into a second turn, so try the hour marks of two.
   total: i128 = straight.sum()
@@ -27,7 +29,7 @@ pub fn line(name: Str, readings: [i128], threshold: i128) -> Text {
   mark = distances.find_last_where(distance => distance == least) else panic("one is nearest")
   tie = if distances.count(distance => distance == least) == 2 { " (tie)" } else { "" }
   average = total / count % turn
-  "{name} {count} {two_places(average)} {two_places(spread)} {(mark + 11) % 12 + 1}{tie}"
+  "{name} {count} {cut_to(average, 2)} {shown} {(mark + 11) % 12 + 1}{tie}"
 }
 
 // Whether a catalog lists the first name before the second.
@@ -148,7 +150,7 @@ pub fn in_short(amount: i128) -> Text {
   text.trim_suffix(".")
 }
 
-fn two_places(amount: i128) -> Text {
+fn cut_to(amount: i128, places: Int) -> Text {
   text = in_full(amount)
-  text.first_bytes(text.size - 18)
+  text.first_bytes(text.size - 20 + places)
 }

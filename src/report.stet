@@ -204,6 +204,11 @@ fn row(coin: Coin, threshold: Threshold) -> List<Text> {
     }
   }
 
+  // Read back as a number, the printed spread reaches the threshold just if the coin is ambiguous.
+  claim every printed: Angle {
+    if angle.spells(result[3], printed) { (printed >= threshold) == (result[4] == "ambiguous") }
+  }
+
   estimate = axis.estimate(coin.readings, threshold)
   average = estimate.axis.map(found => "{rounded_down(found.average)}") else "-"
   verdict = match estimate.axis {

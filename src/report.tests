@@ -28,6 +28,25 @@ test "the report states the tie rule and the threshold" {
     """
 }
 
+test "a printed spread reaches the printed threshold just if the coin is ambiguous" (
+  drawn: Threshold,
+) {
+  var unit = angle.degree
+  for places in 0..=20 {
+    // This has exactly that many places, since its last digit is 1.
+    limit = Threshold((drawn - 1) / unit / 10 * 10 * unit + unit)
+    for spread in [limit - 1, limit, limit + 1] {
+      lines = write([Coin { name: "a", readings: [0, Angle(spread)] }], limit).lines()
+      cells = lines[1].words().list()
+      stated = lines[5].words().list()[7]
+      expect (angle.parse(cells[3]) >= angle.parse(stated)) == (cells[4] == "ambiguous")
+      expect cells[3].cut('.').1?.size == max(2, places)
+    }
+
+    unit /= 10
+  }
+}
+
 test "a name can't add a row or control the terminal" {
   expect write([Coin { name: "a\nb\u{1b}", readings: [0] }], threshold)
     .contains("a\u{fffd}b\u{fffd}")
