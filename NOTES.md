@@ -25,6 +25,7 @@
 12. Where a coin or a photograph is listed never changes its cells. `7` and `007` are two names.
 13. Stray quotes never lose a reading, whatever the line ends are.
 14. A refusal that names a line names the first one with a mistake.
+15. A coin's printed spread reaches the printed threshold exactly when it's ambiguous.
 
 ## Other rules
 - The average is the ordinary mean along the shortest arc that holds the readings, and not the sum

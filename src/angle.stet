@@ -12,6 +12,8 @@ pub const full_turn: i128 = 360 * degree
 // Measured clockwise. As a direction, 0 is upright.
 pub type Angle = i128 where 0 <= it < full_turn
 
+pub type Places = Int where 0 <= it <= max_places
+
 pub table ParseError | message: Str {
   not_a_number       | "isn't a plain decimal number, such as 172.5"
   out_of_range       | "isn't between -360 and 360"
@@ -138,7 +140,44 @@ pub fn parse(text: Str) -> Angle {
 
 // Writes an angle in degrees, with as many places as it takes.
 pub fn format(amount: Angle) -> Text {
-  places = "{amount % degree}".pad_start(max_places, '0')
-  last = places.bytes.find_last_where(digit => digit != '0') else return "{amount / degree}"
-  "{amount / degree}.{places.first_bytes(last + 1)}"
+  claim every printed: i128 { spells(result, printed) == (printed == amount) }
+
+  format_down(amount, places_in(amount))
+}
+
+// Writes it with just this many places, rounded down.
+pub fn format_down(amount: Angle, places: Places) -> Text {
+  claim result == fixed_point_text(amount / pow10(max_places - places), places)
+  claim every printed: i128 {
+    spells(result, printed) == (printed == amount - amount % pow10(max_places - places))
+  }
+
+  proof rounded_reads_back(amount, places)
+  proof split_at_point(amount, places)
+  if places == 0 { return "{amount / degree}" }
+  proof padded_digits(amount % degree / last_place(places), places)
+  fraction = "{amount % degree / last_place(places)}".pad_start(places, '0')
+  "{amount / degree}.{fraction}"
+}
+
+// The fewest places that write an angle exactly.
+pub fn places_in(amount: Angle) -> Places {
+  claim every places: Places {
+    (amount % pow10(max_places - places) == 0) == (places >= result)
+  }
+
+  for places in 0..max_places {
+    if amount % last_place(places) == 0 { return places }
+  }
+
+  max_places
+}
+
+// What a 1 in the last of this many places is worth.
+fn last_place(places: Places) -> i128 {
+  claim result == pow10(max_places - places)
+
+  var worth: i128 = 1
+  for _ in places..max_places { worth *= 10 }
+  worth
 }

@@ -25,12 +25,12 @@ test "what's written is what's read" (whole: u8, fraction: u16) {
 
 type Digit = Int where 0 <= it <= 9
 type Whole = Int where 0 <= it <= 400
-type Places = List<Digit> where it.size <= 20
+type Digits = List<Digit> where it.size <= 20
 type Zeros = Int where 0 <= it <= 45
 
 test "every place counts, up to a full turn, and zeros at either end don't" (
   whole: Whole,
-  places: Places,
+  places: Digits,
   leading: Zeros,
   trailing: Zeros,
 ) {

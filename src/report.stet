@@ -1,7 +1,7 @@
 // Writes the tables of results, and the rules that they follow.
 import unicode
 import ./angle { Angle }
-import ./axis { Estimate, Threshold }
+import ./axis { Threshold }
 import ./coins { Coin }
 import ./corrections { Correction, Corrections }
 import ./hour
@@ -10,9 +10,10 @@ import ./photos { Photo, Review }
 
 part proofs/report
 
-type Degrees = Decimal(2)
+// An average is rounded down, since the nearest would print 14.999 as 15.00 beside twelve o'clock,
+// against the tie rule.
+const usual_places = 2
 
-const hundredth: i128 = angle.degree / 100
 const headings: List<Text> = ["coin", "readings", "average", "spread", "hour"]
 const coin_alignments: [unicode.Align] = [:left, :right, :right, :right, :left]
 const photo_headings: List<Text> = ["coin", "photo", "readings", "average", "spread", "note"]
@@ -160,22 +161,21 @@ proof fn alike_rows(measured: [Coin], others: [Coin], threshold: Threshold) {
 fn rows(measured: [Coin], threshold: Threshold) -> List<List<Text>> {
   claim result.size == measured.size + 1
   claim result[0] == headings
-  claim every at, coin in measured {
-    shows(result[at + 1], coin, axis.estimate(coin.readings, threshold))
-  }
+  claim every at, coin in measured { shows(result[at + 1], coin, threshold) }
 
   var all: List<List<Text>> = [headings]
   for coin in measured { all.push(row(coin, threshold)) }
   all
 }
 
-// The five cells are the coin's name, its count of readings, and this estimate.
-spec fn shows(cells: [Text], coin: Coin, estimate: Estimate) -> Bool {
+// The five cells are the coin's name, its count of readings, and its estimate.
+spec fn shows(cells: [Text], coin: Coin, threshold: Threshold) -> Bool {
   opaque
+  estimate = axis.estimate(coin.readings, threshold)
   cells.size == 5
     and cells[0] == coin.name
     and cells[1] == signed_decimal(coin.readings.size)
-    and cells[3] == two_places(estimate.spread)
+    and cells[3] == spread_text(estimate.spread, threshold)
     and match estimate.axis {
       none => cells[2] == "-" and cells[4] == "ambiguous"
       some(found) => cells[2] == two_places(found.average)
@@ -185,8 +185,13 @@ spec fn shows(cells: [Text], coin: Coin, estimate: Estimate) -> Bool {
 
 spec fn two_places(amount: Angle) -> [u8] { fixed_point_text(amount * 100 / angle.degree, 2) }
 
+spec fn spread_text(spread: Angle, threshold: Threshold) -> [u8] {
+  places = max(2, angle.places_in(threshold))
+  fixed_point_text(spread / pow10(angle.max_places - places), places)
+}
+
 fn row(coin: Coin, threshold: Threshold) -> List<Text> {
-  claim shows(result, coin, axis.estimate(coin.readings, threshold))
+  claim shows(result, coin, threshold)
 
   // A reader sees no hour beside two readings that are the threshold or more apart.
   claim every a in coin.readings {
@@ -210,18 +215,17 @@ fn row(coin: Coin, threshold: Threshold) -> List<Text> {
   }
 
   estimate = axis.estimate(coin.readings, threshold)
-  average = estimate.axis.map(found => "{rounded_down(found.average)}") else "-"
+  average = estimate.axis.map(found => angle.format_down(found.average, usual_places)) else "-"
+
+  // With fewer places than the threshold, a spread that reaches it could be printed below it.
+  spread = angle.format_down(estimate.spread, max(usual_places, angle.places_in(threshold)))
   verdict = match estimate.axis {
     none => "ambiguous"
     some(found) if found.is_tie => "{found.hour} (tie)"
     some(found) => "{found.hour}"
   }
 
-  proof if estimate.axis is some(found) {
-    angle.hundredths_read_back(found.average * 100 / angle.degree)
-  }
-
-  [coin.name, "{coin.readings.size}", average, "{rounded_down(estimate.spread)}", verdict]
+  [coin.name, "{coin.readings.size}", average, spread, verdict]
 }
 
 fn reviewed_rows(reviews: [Review], threshold: Threshold) -> List<List<Text>> {
@@ -295,7 +299,7 @@ spec fn shows_photo(cells: [Text], coin_name: [u8], photo: Photo, threshold: Thr
     and cells[2] == signed_decimal(photo.readings.size)
     and cells[3]
       == (if estimate.axis is some(found) { two_places(found.average) } else { "-".bytes })
-    and cells[4] == two_places(estimate.spread)
+    and cells[4] == spread_text(estimate.spread, threshold)
     and match photo.correction {
       :kept => cells[5] == if photo.is_odd { "odd" } else { "-" }
       :turned => cells[5] == if photo.is_odd { "turned, odd" } else { "turned" }
@@ -317,14 +321,6 @@ table note(correction: Correction, is_odd: Bool) -> Str {
   :turned    | false => "turned"
   :turned    | true  => "turned, odd"
   :set_aside | _     => "set aside"
-}
-
-// Rounding to the nearest would print 14.999 as 15.00 beside twelve o'clock, against the tie rule.
-fn rounded_down(amount: Angle) -> Degrees {
-  claim 0 <= amount - result.units * hundredth < hundredth
-  claim hour.nearest(result.units * hundredth) == hour.nearest(amount)
-
-  Degrees.units(Int(amount / hundredth))
 }
 
 fn legend(threshold: Threshold) -> Text {

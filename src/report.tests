@@ -18,7 +18,7 @@ test "a printed average stays within its hour, and below 360" {
 test "the report states the tie rule and the threshold" {
   expect write([Coin { name: "denarius", readings: [0] }], angle.parse("120.125")) == """
     coin      readings  average  spread  hour
-    denarius         1     0.00    0.00  12
+    denarius         1     0.00   0.000  12
 
     Angles are in clockwise degrees, and are printed rounded down.
     Spread: the shortest arc that holds all of a coin's readings.

@@ -71,15 +71,75 @@ proof fn digits_range(digits: [u8]) {
   if digits.size > 0 { digits_range(digits[..digits.size - 1]) }
 }
 
-// A number that's printed with two places spells that many hundredths, and no other amount.
-pub proof fn hundredths_read_back(hundredths: Int) {
-  require hundredths >= 0
-  claim every amount: i128 {
-    spells(fixed_point_text(hundredths, 2), amount) == (amount * 100 == hundredths * degree)
+// An angle that's printed with some places spells itself, less the places that were cut off.
+proof fn rounded_reads_back(amount: Angle, places: Places) {
+  spec worth = pow10(max_places - places)
+  claim every printed: i128 {
+    spells(fixed_point_text(amount / worth, places), printed)
+      == (printed == amount - amount % worth)
   }
 
-  whole = decimal(hundredths / 100)
-  fraction = zero_padded(hundredths % 100, 2)
-  number_reads_back(hundredths % 100, 2)
-  joined_digits(whole, fraction)
+  count = amount / worth
+  count_reads_back(count, places)
+  pow10_of_sum(max_places - places, places)
+  prove worth * pow10(places) == degree
+  prove count * degree == (amount - amount % worth) * pow10(places)
+}
+
+proof fn count_reads_back(count: Int, places: Places) {
+  require count >= 0
+  claim every printed: i128 {
+    spells(fixed_point_text(count, places), printed) == (printed * pow10(places) == count * degree)
+  }
+
+  whole = decimal(count / pow10(places))
+  decimal_back(count / pow10(places))
+  decimal_digits(count / pow10(places), 0)
+  same_power(places)
+  if places > 0 {
+    fraction = zero_padded(count % pow10(places), places)
+    padded_digits(count % pow10(places), places)
+    joined_digits(whole, fraction)
+    prove value_of_digits(whole + fraction, 10) == count
+    prove fixed_point_text(count, places) == whole + ".".bytes + fraction
+  }
+}
+
+proof fn same_power(places: Int) {
+  claim pow10(places) == Int(10).power(places)
+
+  if places > 0 { same_power(places - 1) }
+}
+
+proof fn decimal_digits(number: Int, width: Int) {
+  require number >= 0
+  claim are_digits(decimal(number)) and decimal(number).size > 0
+  claim if width > 0 and number < pow10(width) { decimal(number).size <= width }
+
+  if number >= 10 { decimal_digits(number / 10, width - 1) }
+}
+
+proof fn padded_digits(number: Int, width: Int) {
+  require width > 0, 0 <= number < pow10(width)
+
+  spec digits = zero_padded(number, width)
+  claim digits.size == width and are_digits(digits) and value_of_digits(digits, 10) == number
+  claim digits == decimal(number).pad_start(width, '0')
+
+  decimal_digits(number, width)
+  decimal_back(number)
+  one_char_each(decimal(number))
+  zeros = repeated_byte('0', width - decimal(number).size)
+  digits_range(zeros)
+  joined_digits(zeros, decimal(number))
+}
+
+// It doesn't matter whether the whole degrees are taken off before or after the last places are.
+proof fn split_at_point(amount: Angle, places: Places) {
+  spec worth = pow10(max_places - places)
+  claim amount / worth / pow10(places) == amount / degree
+  claim amount / worth % pow10(places) == amount % degree / worth
+
+  prove amount / worth / pow10(places) == amount / degree by { cases places }
+  prove amount / worth % pow10(places) == amount % degree / worth by { cases places }
 }
