@@ -82,8 +82,6 @@ proof fn rounded_reads_back(amount: Angle, places: Places) {
   count = amount / worth
   count_reads_back(count, places)
   pow10_of_sum(max_places - places, places)
-  prove worth * pow10(places) == degree
-  prove count * degree == (amount - amount % worth) * pow10(places)
 }
 
 proof fn count_reads_back(count: Int, places: Places) {
@@ -93,15 +91,11 @@ proof fn count_reads_back(count: Int, places: Places) {
   }
 
   whole = decimal(count / pow10(places))
-  decimal_back(count / pow10(places))
-  decimal_digits(count / pow10(places), 0)
   same_power(places)
   if places > 0 {
     fraction = zero_padded(count % pow10(places), places)
     padded_digits(count % pow10(places), places)
     joined_digits(whole, fraction)
-    prove value_of_digits(whole + fraction, 10) == count
-    prove fixed_point_text(count, places) == whole + ".".bytes + fraction
   }
 }
 
@@ -111,14 +105,6 @@ proof fn same_power(places: Int) {
   if places > 0 { same_power(places - 1) }
 }
 
-proof fn decimal_digits(number: Int, width: Int) {
-  require number >= 0
-  claim are_digits(decimal(number)) and decimal(number).size > 0
-  claim if width > 0 and number < pow10(width) { decimal(number).size <= width }
-
-  if number >= 10 { decimal_digits(number / 10, width - 1) }
-}
-
 proof fn padded_digits(number: Int, width: Int) {
   require width > 0, 0 <= number < pow10(width)
 
@@ -126,12 +112,7 @@ proof fn padded_digits(number: Int, width: Int) {
   claim digits.size == width and are_digits(digits) and value_of_digits(digits, 10) == number
   claim digits == decimal(number).pad_start(width, '0')
 
-  decimal_digits(number, width)
-  decimal_back(number)
   one_char_each(decimal(number))
-  zeros = repeated_byte('0', width - decimal(number).size)
-  digits_range(zeros)
-  joined_digits(zeros, decimal(number))
 }
 
 // It doesn't matter whether the whole degrees are taken off before or after the last places are.
@@ -141,5 +122,4 @@ proof fn split_at_point(amount: Angle, places: Places) {
   claim amount / worth % pow10(places) == amount % degree / worth
 
   prove amount / worth / pow10(places) == amount / degree by { cases places }
-  prove amount / worth % pow10(places) == amount % degree / worth by { cases places }
 }
