@@ -13,6 +13,7 @@ pub const full_turn: i128 = 360 * degree
 pub type Angle = i128 where 0 <= it < full_turn
 
 pub type Places = Int where 0 <= it <= max_places
+type Hundredths = Decimal(2)
 
 pub table ParseError | message: Str {
   not_a_number       | "isn't a plain decimal number, such as 172.5"
@@ -153,8 +154,12 @@ pub fn format_down(amount: Angle, places: Places) -> Text {
   }
 
   proof rounded_reads_back(amount, places)
-  proof split_at_point(amount, places)
   if places == 0 { return "{amount / degree}" }
+
+  // This is the usual case, and a Decimal prints it faster.
+  if places == 2 { return Hundredths.units(Int(amount / (degree / 100))).text() }
+
+  proof split_at_point(amount, places)
   proof padded_digits(amount % degree / last_place(places), places)
   fraction = "{amount % degree / last_place(places)}".pad_start(places, '0')
   "{amount / degree}.{fraction}"
