@@ -24,6 +24,19 @@ awk 'BEGIN {
 test "$(grep -Ec '^c[0-9]+ +5 +0\.00 +4\.00 +12$' out)" = 200000
 awk '/^c[0-9]/ && $1 != "c" listed++ { exit 1 }' out
 
+"$PROGRAM" -t 4.00000000000000000001 many_coins > out
+test "$(grep -Ec '^c[0-9]+ +5 +0\.00 +4\.0{20} +12$' out)" = 200000
+
+# The first mistake is named, though the next one is a million lines away.
+expect_refusal() {
+  code=0
+  "$PROGRAM" > out 2> err || code=$?
+  test "$code" = 1 && test ! -s out && grep -qF -- "$1" err || { cat err; exit 1; }
+}
+{ cat many_coins; printf 'N\356mes,5\n'; } | expect_refusal "line 1000002: the input isn't UTF-8"
+{ sed '2s/^/"/' many_coins; echo '"a, b",5'; } | expect_refusal "line 2: a quote isn't closed"
+{ sed '2s/$/x/' many_coins; printf 'N\356mes,5\n'; } | expect_refusal 'line 2: the reading'
+
 # Numbers of a million digits are listed by their value, and don't slow the sorting of the others.
 awk 'BEGIN {
   print "coin,degrees"
