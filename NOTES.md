@@ -1,10 +1,9 @@
 # Notes
 
 ## Open questions
-- **Which comes first, `7` or `007`?** The catalog's order doesn't say, since the numbers are equal
-  and both names run out together. They're still two names, and the order of the rows mustn't decide.
-  So names that differ only in leading zeros keep the order that they've always had, character by
-  character: `007`, `07`, `7`. The other choice is to put the one with fewer zeros first.
+- **Should a blank row that runs over several lines be refused?** A line with just `"`, and then
+  another like it, is one row in CSV, whose only cell holds a line break. No reading can be in it, so
+  it's skipped as blank. The other choice is to say that a quote isn't closed on the first of them.
 
 ## Rules that must always hold
 1. The average lies among my readings on the circle: 359 and 1 give twelve o'clock, never six.
@@ -32,9 +31,8 @@
   of their vectors. Four readings of 0 and one of 149 give 29.8 and one o'clock.
 - A reading beyond one turn is a mistake, since 1800 is more likely 180.0 than five turns.
 - An ambiguous coin shows no average.
-- Names that only look alike, such as a Greek `Α` and a Latin `A`, are different names.
 - A note that runs over several lines is refused, even if it's quoted correctly. A lone CR counts as a
-  line break there. A row whose cells hold only spaces and line breaks is blank, and is skipped.
+  line break there.
 - Photographs' names, in the file and in the options, follow the same rules as coins' names.
 - Both tables list names as a catalog does. From the left, two runs of the digits 0 to 9 are compared
   as whole numbers, however long, and anything else character by character. A name that runs out
