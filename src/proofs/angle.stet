@@ -111,8 +111,6 @@ proof fn padded_digits(number: Int, width: Int) {
   spec digits = zero_padded(number, width)
   claim digits.size == width and are_digits(digits) and value_of_digits(digits, 10) == number
   claim digits == decimal(number).pad_start(width, '0')
-
-  one_char_each(decimal(number))
 }
 
 // It doesn't matter whether the whole degrees are taken off before or after the last places are.
