@@ -49,12 +49,65 @@ test "it reports on a file or on standard input" with scenarios {
   })
 }
 
+test "a spreadsheet's export is read, with its blank rows, signs and spellings" with scenarios {
+  input = [
+    "\u{feff}Note, Degrees ,COIN",
+    "worn,-1,RIC 4",
+    ",,",
+    "",
+    ",+1,RIC\u{a0} 4",
+    ",360,N\u{ee}mes",
+    ",-30,Ni\u{302}mes",
+  ].join("\r\n")
+
+  with_tool(() => {
+    expect run_command("-", input: input + "\r\n") == with_plain_rules("""
+      coin   readings  average  spread  hour
+      Nîmes         2   345.00   30.00  12 (tie)
+      RIC 4         2     0.00    2.00  12
+      """)
+  })
+}
+
 test "the threshold can be changed" with scenarios {
   with_tool(() => {
     lines = unpadded_lines(run_command("--threshold 6.5 in").stdout)
     expect lines.has("denarius 2 0.00 2.00 12")
     expect lines.has("solidus 3 - 6.50 ambiguous")
     expect lines.has("Ambiguous: a coin with a spread of 6.5 or more gets no hour.")
+  })
+}
+
+test "the highest threshold still leaves opposite and scattered readings ambiguous" with scenarios {
+  input = """
+    coin,degrees
+    a,15
+    a,15
+    a,14.99999999999999999999
+    b,15
+    b,15
+    b,15.00000000000000000001
+    c,0
+    c,179.99
+    d,0
+    d,180
+    e,0
+    e,120
+    e,240
+
+    """
+
+  coin_table = """
+    coin  readings  average  spread  hour
+    a            3    14.99    0.00  12
+    b            3    15.00    0.00  1
+    c            2    89.99  179.99  3
+    d            2        -  180.00  ambiguous
+    e            3        -  240.00  ambiguous
+    """
+
+  with_tool(() => {
+    expect run_command("-t 180", input: input) == with_plain_rules(coin_table, "180")
   })
 }
 
@@ -149,6 +202,24 @@ test "a stray quote is blamed on its own line, and not on a later row's quote" w
   with_tool(() => {
     expect run_command("", input: ditto) == refused_with("line 2: {unclosed}")
     expect run_command("", input: note) == refused_with("line 4: {unclosed}")
+  })
+}
+
+test "a blank row that's quoted across lines is skipped, and its lines are counted" with scenarios {
+  start = "coin,degrees\na,1\n\"\n\"\n"
+  with_tool(() => {
+    expect run_command("", input: start + "a,2\n") == with_plain_rules("""
+      coin  readings  average  spread  hour
+      a            2     1.50    1.00  12
+      """)
+    expect run_command("", input: start + "a,1800\n")
+      == refused_with(`line 5: the reading "1800" isn't between -360 and 360`)
+  })
+}
+
+test "a file with only blank rows below its header is refused" with scenarios {
+  with_tool(() => {
+    expect run_command("", input: "coin,degrees\n,\n") == refused_with("the input has no readings")
   })
 }
 
@@ -595,6 +666,27 @@ test "every spread has as many places as the threshold, in both tables" with sce
   })
 }
 
+test "a threshold of three places holds for corrected coins and their photographs" with scenarios {
+  input = "coin,photo,degrees\n7,p7,180.001\n007,p07,0\n7,p07,0\n007,p07,0.005\n07,x,90\n"
+  tables = """
+    coin  readings  average  spread  hour
+    007          2        -   0.005  ambiguous
+    07           0        -       -  none (corrected)
+    7            2     0.00   0.001  12 (corrected)
+
+    coin  photo  readings  average  spread  note
+    007   p07           2        -   0.005  odd
+    07    x             1    90.00   0.000  set aside
+    7     p07           1     0.00   0.000  -
+    7     p7            1     0.00   0.000  turned
+    """
+
+  with_tool(() => {
+    expect run_command("-t 0.005 --turn p7 --set-aside x", input: input)
+      == with_rules(tables, "0.005", limit: "0.005")
+  })
+}
+
 test "zeros at the end of a threshold add no places to a spread" with scenarios {
   input = "coin,degrees\na,0\na,120.509\nb,0\nb,120.499\n"
   coin_table = """
@@ -813,6 +905,23 @@ test "a name that's in no row, or is both turned and set aside, is a wrong optio
   with_tool(() => {
     expect run_command(options, input: "coin,photo,degrees\na,img_9,5\n")
       == CommandResult { exit_code: 2, stderr: "die-axis: {message}\n" }
+  })
+}
+
+test "contradictory corrections are refused before a mistake in the file is" with scenarios {
+  with_tool(() => {
+    expect run_command("--turn p --set-aside ' p'", input: "coin,photo,degrees\na,p,north\n")
+      == CommandResult {
+        exit_code: 2,
+        stderr: "die-axis: a photograph can't be both turned and set aside: \"p\"\n",
+      }
+  })
+}
+
+test "a correction needs the column of photographs" with scenarios {
+  with_tool(() => {
+    expect run_command("--turn p", input: "coin,degrees\na,1\n")
+      == refused_with("the first row has to name the column photo, once")
   })
 }
 
