@@ -2,16 +2,14 @@
 import csv
 import unicode
 import ./angle { Angle }
-import ./arc { Readings }
 import ./catalog
 
 part layout, proofs/coins
 
-// The measurements are the same readings, each with its photograph. There are none if that column
-// was ignored.
-pub data Coin { name: Text, readings: Readings, measurements: List<Measurement> = [] }
+// Each reading is an Angle, or a Measurement if the photographs were read.
+pub data Coin<R> { name: Text, readings: List<R> } where readings.size > 0
 
-pub data Measurement { photo: Text, reading: Angle }
+pub data Measurement { photo: Text, angle: Angle }
 
 pub Measurement is Ordered
 
@@ -45,28 +43,37 @@ pub fn Problem.message(self) -> Text {
   }
 }
 
-// The coins are in the catalog's order, so that the order of the rows doesn't show in the report.
-pub fn parse(input: [u8], with_photos: Bool = false) -> List<Coin> {
+// Ignores any column of photographs.
+pub fn parse(input: [u8]) -> List<Coin<Angle>> {
   claim never panics
-  claim succeeds == is_valid(input, with_photos)
-  claim if succeeds { are_grouped(result, entries_in(input, with_photos)) }
+  claim succeeds == is_valid<Angle>(input)
+  claim if succeeds { are_grouped(result, entries_in<Angle>(input)) }
+
+  coins_in<Angle>(input)
+}
+
+pub fn parse_with_photos(input: [u8]) -> List<Coin<Measurement>> {
+  claim never panics
+  claim succeeds == is_valid<Measurement>(input)
+  claim if succeeds { are_grouped(result, entries_in<Measurement>(input)) }
+
+  coins_in<Measurement>(input)
+}
+
+// The coins are in the catalog's order, so that the order of the rows doesn't show in the report.
+fn coins_in<R: Reading>(input: [u8]) -> List<Coin<R>> {
+  claim succeeds == is_valid<R>(input)
+  claim if succeeds { are_grouped(result, entries_in<R>(input)) }
 
   // A mistake above the first line that isn't UTF-8 has to be named first.
   text = leading_text(input)
-  by_name = readings_by_name(text, with_photos) catch csv.ParseError(error) {
-    fail Problem.bad_csv(error)
-  }
+  by_name = readings_by_name<R>(text) catch csv.ParseError(error) { fail Problem.bad_csv(error) }
 
   if text.size < input.size { fail Problem.not_utf8(text.count("\n") + 1) }
   if by_name.is_empty() { fail Problem.no_readings }
 
-  var coins = by_name.map((name, group) => Coin {
-    name,
-    readings: group.readings,
-    measurements: group.measurements,
-  })
-
-  prove every entry in entries_in(input, with_photos) {
+  var coins = by_name.map((name, readings) => Coin { name, readings })
+  prove every entry in entries_in<R>(input) {
     any coin in coins { coin.name == entry.name }
   }
 
@@ -80,30 +87,23 @@ pub fn parse(input: [u8], with_photos: Bool = false) -> List<Coin> {
 }
 
 // Reordering the rows of a valid file leaves it valid, and only reorders each coin's readings.
-pub proof fn order_is_ignored(
+pub proof fn order_is_ignored<R: Reading>(
   input: [u8],
-  coins: [Coin],
+  coins: [Coin<R>],
   shuffled: [u8],
-  others: [Coin],
-  with_photos: Bool,
+  others: [Coin<R>],
 ) {
-  require is_valid(input, with_photos), is_reordering(input, shuffled)
-  claim is_valid(shuffled, with_photos)
-  claim if are_grouped(coins, entries_in(input, with_photos))
-      and are_grouped(others, entries_in(shuffled, with_photos)) {
+  require is_valid<R>(input), is_reordering(input, shuffled)
+  claim is_valid<R>(shuffled)
+  claim if are_grouped(coins, entries_in<R>(input))
+      and are_grouped(others, entries_in<R>(shuffled)) {
     are_alike(coins, others)
   }
 
   header = rows_in(input)[0]
-  entries_are_reordered(header, rows_in(input)[1..], rows_in(shuffled)[1..], with_photos)
-  if are_grouped(coins, entries_in(input, with_photos))
-      and are_grouped(others, entries_in(shuffled, with_photos)) {
-    groups_are_reordered(
-      coins,
-      entries_in(input, with_photos),
-      others,
-      entries_in(shuffled, with_photos),
-    )
+  entries_are_reordered<R>(header, rows_in(input)[1..], rows_in(shuffled)[1..])
+  if are_grouped(coins, entries_in<R>(input)) and are_grouped(others, entries_in<R>(shuffled)) {
+    groups_are_reordered(coins, entries_in<R>(input), others, entries_in<R>(shuffled))
   }
 }
 
@@ -119,12 +119,9 @@ fn leading_text(input: [u8]) -> Str {
   input[..end].utf8() else panic("text that's cut after an LF is still text")
 }
 
-// What has been read of one coin so far.
-data Group { readings: List<Angle> = [], measurements: List<Measurement> = [] }
-
-fn readings_by_name(text: Str, with_photos: Bool) -> Map<Text, Group> {
-  claim (succeeds and not result.is_empty()) == is_valid(text, with_photos)
-  claim if succeeds { holds(result, entries_in(text, with_photos)) }
+fn readings_by_name<R: Reading>(text: Str) -> Map<Text, List<R>> {
+  claim (succeeds and not result.is_empty()) == is_valid<R>(text)
+  claim if succeeds { holds(result, entries_in<R>(text)) }
 
   var rows = csv.reader(text, ',')
   if not next_filled_row(edit rows) { return Map() }
@@ -133,31 +130,28 @@ fn readings_by_name(text: Str, with_photos: Bool) -> Map<Text, Group> {
   spec body = filled_rows(rows.remaining())
   prove rows_in(text) == [header] + body
   prove rows_in(text)[0] == header and rows_in(text)[1..] == body
-  columns = find_columns(rows.row, rows.line, with_photos)
+  columns = find_columns<R>(rows.row, rows.line)
 
-  var by_name = Map<Text, Group>()
+  var by_name = Map<Text, List<R>>()
   spec var done: List<List<List<u8>>> = []
   loop {
     invariant is_ready(rows)
     invariant is_csv(rows.remaining()) == is_csv(csv.without_bom(text, true))
     invariant body == done + filled_rows(rows.remaining())
-    invariant every row in done { entry_in(header, row, with_photos) is not none }
+    invariant every row in done { entry_in<R>(header, row) is not none }
     invariant by_name.is_empty() == (done.size == 0)
-    invariant holds(by_name, entries_below(header, done, with_photos))
+    invariant holds(by_name, entries_below<R>(header, done))
 
     if not next_filled_row(edit rows) { break }
     spec row = cells(rows.row)
     prove body[done.size] == row
-    (name, reading, measurement) = read_row(rows.row, rows.line, columns)
-    spec entry = Entry { name, reading, measurement }
+    (name, reading) = read_row<R>(rows.row, rows.line, columns)
+    spec entry = Entry { name, reading }
     spec before = by_name
-    edit group = by_name.get_or_insert(name, Group {})
-    group.readings.push(reading)
-    if measurement is some(found) { group.measurements.push(found) }
+    by_name.get_or_insert(name, []).push(reading)
 
-    proof one_more_entry(before, by_name, entries_below(header, done, with_photos), entry)
-    prove entries_below(header, done + [row], with_photos)
-      == entries_below(header, done, with_photos) + [entry]
+    proof one_more_entry(before, by_name, entries_below<R>(header, done), entry)
+    prove entries_below<R>(header, done + [row]) == entries_below<R>(header, done) + [entry]
     spec done = done + [row]
   }
 
@@ -175,28 +169,20 @@ type Columns {
 }
   claim @count == @header.size
   claim column_of(@header, "coin") == @name and column_of(@header, "degrees") == @degrees
-  claim @photo is none or column_of(@header, "photo") == @photo
+  claim column_of(@header, "photo") == @photo
 
-fn find_columns(header: [Text], line: Size, with_photos: Bool) -> Columns {
-  claim succeeds == is_header(cells(header), with_photos)
-  claim if succeeds {
-    result.header == cells(header) and (result.photo is not none) == with_photos
-  }
+fn find_columns<R: Reading>(header: [Text], line: Size) -> Columns {
+  claim succeeds == is_header<R>(cells(header))
+  claim if succeeds { result.header == cells(header) }
 
   refuse_joined_lines(header, line)
   headings = header.map(heading => heading_in(heading))
   prove cells(headings) == cells(header).map(cell => heading_of(cell))
-  Columns {
-    count: header.size,
-    name: find_column(headings, "coin") else fail Problem.bad_header,
-    degrees: find_column(headings, "degrees") else fail Problem.bad_header,
-    photo: if with_photos {
-      find_column(headings, "photo") else fail Problem.no_photo_column
-    } else {
-      none
-    },
-    header: proof_only(cells(header)),
-  }
+  name = find_column(headings, "coin") else fail Problem.bad_header
+  degrees = find_column(headings, "degrees") else fail Problem.bad_header
+  photo = find_column(headings, "photo")
+  if R.needs_photo and photo is none { fail Problem.no_photo_column }
+  Columns { count: header.size, name, degrees, photo, header: proof_only(cells(header)) }
 }
 
 fn heading_in(cell: Str) -> Text {
@@ -207,11 +193,13 @@ fn heading_in(cell: Str) -> Text {
   as_seen(cell).lower_ascii()
 }
 
-fn read_row(row: [Text], line: Size, columns: Columns) -> (Text, Angle, Measurement?) {
-  claim succeeds == (entry_in(columns.header, cells(row), columns.photo is not none) is not none)
+fn read_row<R: Reading>(row: [Text], line: Size, columns: Columns) -> (Text, R) {
+  claim succeeds == (entry_in<R>(columns.header, cells(row)) is not none)
   claim if succeeds {
-    entry_in(columns.header, cells(row), columns.photo is not none)
-      == Entry { name: result.0, reading: result.1, measurement: result.2 }
+    identical(
+      entry_in<R>(columns.header, cells(row)),
+      some(Entry { name: result.0, reading: result.1 }),
+    )
   }
 
   refuse_joined_lines(row, line)
@@ -219,12 +207,49 @@ fn read_row(row: [Text], line: Size, columns: Columns) -> (Text, Angle, Measurem
 
   name = name_in(row[columns.name]) else fail Problem.no_name(line)
   if is_ditto(name) { fail Problem.ditto_name(line) }
-  cell = unicode.trim(row[columns.degrees])
-  reading = angle.parse(cell) catch reason { fail Problem.bad_reading(line, cell, reason) }
-  photo_column = columns.photo else return (name, reading, none)
-  photo = name_in(row[photo_column]) else fail Problem.no_photo(line)
-  if is_ditto(photo) { fail Problem.ditto_photo(line) }
-  (name, reading, Measurement { photo, reading })
+  (name, R.from_row(row, line, columns))
+}
+
+// What's kept of a row, besides its coin's name. The type says whether the photographs were read,
+// and a run that ignores them spends no memory on them.
+pub trait Reading: Copy + Equal + Owned {
+  const needs_photo: Bool
+
+  from_row(row: [Text], line: Size, columns: Columns) -> Self fails Problem uses nothing
+    proved require row.size == columns.count
+    claim succeeds == (Self.written_in(columns.header, cells(row)) is not none)
+    claim if succeeds {
+      identical(Self.written_in(columns.header, cells(row)), some(result))
+    }
+
+  spec written_in(header: [List<u8>], row: [List<u8>]) -> Self?
+}
+
+pub Angle is Reading {
+  needs_photo = false
+
+  fn from_row(row: [Text], line: Size, columns: Columns) -> Angle {
+    cell = unicode.trim(row[columns.degrees])
+    angle.parse(cell) catch reason { fail Problem.bad_reading(line, cell, reason) }
+  }
+
+  spec fn written_in(header: [List<u8>], row: [List<u8>]) -> Angle? { angle_in(header, row) }
+}
+
+pub Measurement is Reading {
+  needs_photo = true
+
+  fn from_row(row: [Text], line: Size, columns: Columns) -> Measurement {
+    direction = Angle.from_row(row, line, columns)
+    column = columns.photo else fail Problem.no_photo_column
+    photo = name_in(row[column]) else fail Problem.no_photo(line)
+    if is_ditto(photo) { fail Problem.ditto_photo(line) }
+    Measurement { photo, angle: direction }
+  }
+
+  spec fn written_in(header: [List<u8>], row: [List<u8>]) -> Measurement? {
+    measurement_in(header, row)
+  }
 }
 
 // CSV makes one cell of all that's between two stray quotes, such as ditto marks, and the readings

@@ -2,12 +2,17 @@ import tasks
 import ./angle { degree }
 import ./sheet
 
-fn coin(name: Str, degrees: [Int]) -> Coin {
+fn coin(name: Str, degrees: [Int]) -> Coin<Angle> {
   Coin { name, readings: degrees.map(whole => Angle(degree * whole)) }
 }
 
-fn problem_with(input: [u8], with_photos: Bool = false) -> Text? {
-  _ = parse(input, with_photos) catch problem { return problem.message() }
+fn problem_with(input: [u8]) -> Text? {
+  _ = parse(input) catch problem { return problem.message() }
+  none
+}
+
+fn problem_with_photos(input: [u8]) -> Text? {
+  _ = parse_with_photos(input) catch problem { return problem.message() }
   none
 }
 
@@ -122,13 +127,13 @@ test "each other refusal says what's wrong" {
 }
 
 test "each reading keeps its photograph, whose name is tidied like a coin's" {
-  measured = parse("coin, Photo,degrees\na,tray  1,10\nb,x,20\na,\u{200e}Tray 1 ,30", true)
-  expect measured.map(found => found.measurements) == [
+  measured = parse_with_photos("coin, Photo,degrees\na,tray  1,10\nb,x,20\na,\u{200e}Tray 1 ,30")
+  expect measured.map(found => found.readings) == [
     [
-      Measurement { photo: "tray 1", reading: 10 * degree },
-      Measurement { photo: "Tray 1", reading: 30 * degree },
+      Measurement { photo: "tray 1", angle: 10 * degree },
+      Measurement { photo: "Tray 1", angle: 30 * degree },
     ],
-    [Measurement { photo: "x", reading: 20 * degree }],
+    [Measurement { photo: "x", angle: 20 * degree }],
   ]
 }
 
@@ -140,7 +145,7 @@ test "the photographs need one column and a name in each row, but only if they'r
     ("coin,photo,degrees\n\na, \u{200b},1", "line 3: the photograph has no name"),
   )
 
-  expect problem_with(input, with_photos: true) == problem
+  expect problem_with_photos(input) == problem
   expect parse(input) == [coin("a", [1])]
 }
 
@@ -163,12 +168,12 @@ test "ditto marks alone are no name, but may be in a name or in another column" 
   ditto = sheet.cell(marks, false)
   refusal = "line 2: a ditto mark isn't a name, so write out the"
   expect problem_with("{header}{ditto},p,1,") == "{refusal} coin's"
-  expect problem_with("{header}a,{ditto},1,", with_photos: true) == "{refusal} photograph's"
+  expect problem_with_photos("{header}a,{ditto},1,") == "{refusal} photograph's"
   expect parse("{header}a,{ditto},1,{ditto}") == [coin("a", [1])]
 
   for other in ["2", "do.", "\u{2019}", "\u{2033}"] {
     name = sheet.cell(marks + other + marks, false)
-    expect problem_with("{header}{name},{name},1,{ditto}", with_photos: true) is none
+    expect problem_with_photos("{header}{name},{name},1,{ditto}") is none
   }
 }
 
@@ -294,7 +299,7 @@ test "bytes that aren't UTF-8 are named by their line, unless an earlier one has
 
 test "a wrong header is named before a later line's encoding, but a lack of readings isn't" {
   expect parse(concat(["coin,radians\n", [0xee]])) fails :bad_header
-  expect parse(concat(["coin,degrees\n", [0xee]]), true) fails :no_photo_column
+  expect parse_with_photos(concat(["coin,degrees\n", [0xee]])) fails :no_photo_column
   above = each("\n \n", "\u{feff}coin,degrees\r\n,\r\n", "coin,degrees\nN\u{ee}mes,1\n\u{ee}")
   expect problem_with(concat([above, [0xee]])) == "line 3: the input isn't UTF-8 text"
 }
@@ -306,6 +311,6 @@ test "damaged input doesn't crash or hang the reader" (position: u16, new_byte: 
   if new_byte is some(byte) { input[index] = byte } else { input.truncate(index) }
   _ = tasks.isolated(
     limits: tasks.Limits { cpu: :total(1s), memory: 1 << 28 },
-    () => (problem_with(input), problem_with(input, with_photos: true)),
+    () => (problem_with(input), problem_with_photos(input)),
   )
 }

@@ -1,5 +1,5 @@
 // Which photographs the user chose to turn or to set aside.
-import ./coins { Coin }
+import ./coins { Coin, Measurement }
 
 pub type Correction = kept | turned | set_aside
 
@@ -68,7 +68,7 @@ pub fn Corrections.for_photo(self, name: Str) -> Correction {
 }
 
 // A mistyped name would otherwise leave its photograph as it was, without a word.
-pub fn Corrections.refuse_unknown(self, measured: [Coin]) {
+pub fn Corrections.refuse_unknown(self, measured: [Coin<Measurement>]) {
   claim succeeds == @are_all_in(measured)
 
   var unseen = @turned.union(@set_aside)
@@ -78,10 +78,10 @@ pub fn Corrections.refuse_unknown(self, measured: [Coin]) {
     }
 
     spec before = unseen
-    for done, each in coin.measurements {
+    for done, each in coin.readings {
       invariant every photo: Text {
         unseen.has(photo)
-          == (before.has(photo) and every seen in coin.measurements[..done] { seen.photo != photo })
+          == (before.has(photo) and every seen in coin.readings[..done] { seen.photo != photo })
       }
 
       _ = unseen.swap_remove(each.photo)
@@ -91,13 +91,13 @@ pub fn Corrections.refuse_unknown(self, measured: [Coin]) {
   if not unseen.is_empty() { fail WrongNames.unknown(unseen.keys().sorted()) }
 }
 
-pub spec fn Corrections.are_all_in(self, measured: [Coin]) -> Bool {
+pub spec fn Corrections.are_all_in(self, measured: [Coin<Measurement>]) -> Bool {
   every photo: Text { @for_photo(photo) == :kept or is_in_a_row(photo, measured) }
 }
 
-spec fn is_in_a_row(photo: [u8], measured: [Coin]) -> Bool {
+spec fn is_in_a_row(photo: [u8], measured: [Coin<Measurement>]) -> Bool {
   any coin in measured {
-    any each in coin.measurements { each.photo == photo }
+    any each in coin.readings { each.photo == photo }
   }
 }
 

@@ -1,41 +1,36 @@
 // Says what a file of readings holds, for the claims in coins.stet. None of it is ever run.
 part of coins
 
-// What one row says. It has no measurement if the photographs are ignored.
-pub spec data Entry { name: List<u8>, reading: Angle, measurement: Measurement? }
+// What one row says.
+pub spec data Entry<R> { name: List<u8>, reading: R }
 
 // The file has a header and at least one more row, and every row can be read.
-pub spec fn is_valid(input: [u8], with_photos: Bool) -> Bool {
+pub spec fn is_valid<R: Reading>(input: [u8]) -> Bool {
   rows = rows_in(input)
   is_utf8(input)
     and is_csv(csv.without_bom(input, true))
     and rows.size >= 2
-    and is_header(rows[0], with_photos)
-    and every row in rows[1..] { entry_in(rows[0], row, with_photos) is not none }
+    and is_header<R>(rows[0])
+    and every row in rows[1..] { entry_in<R>(rows[0], row) is not none }
 }
 
 // One entry for each row below the header of a valid file, in the file's order.
-pub spec fn entries_in(input: [u8], with_photos: Bool) -> [Entry] {
+pub spec fn entries_in<R: Reading>(input: [u8]) -> [Entry<R>] {
   rows = rows_in(input)
-  if rows.size == 0 { [] } else { entries_below(rows[0], rows[1..], with_photos) }
+  if rows.size == 0 { [] } else { entries_below<R>(rows[0], rows[1..]) }
 }
 
 // Each name has just one coin, with all of that name's readings and no others.
-pub spec fn are_grouped(coins: [Coin], entries: [Entry]) -> Bool {
+pub spec fn are_grouped<R: Reading>(coins: [Coin<R>], entries: [Entry<R>]) -> Bool {
   coins.strictly_sorted((a, b) => catalog.comes_before(a.name, b.name))
     and (every coin in coins { coin.readings == readings_of(coin.name, entries) })
-    and (every coin in coins { coin.measurements == measurements_of(coin.name, entries) })
     and every entry in entries {
       any coin in coins { coin.name == entry.name }
     }
 }
 
-pub spec fn readings_of(name: [u8], entries: [Entry]) -> [Angle] {
+pub spec fn readings_of<R: Reading>(name: [u8], entries: [Entry<R>]) -> [R] {
   entries.filter(entry => entry.name == name).map(entry => entry.reading)
-}
-
-pub spec fn measurements_of(name: [u8], entries: [Entry]) -> [Measurement] {
-  entries.filter(entry => entry.name == name).filter_map(entry => entry.measurement)
 }
 
 // The second is a CSV file too, with the same header, and the same rows below it in any order.
@@ -51,11 +46,9 @@ pub spec fn is_reordering(input: [u8], shuffled: [u8]) -> Bool {
 }
 
 // These are the same coins in the same order, though each one's readings may be in another.
-pub spec fn are_alike(coins: [Coin], others: [Coin]) -> Bool {
+pub spec fn are_alike<R: Reading>(coins: [Coin<R>], others: [Coin<R>]) -> Bool {
   coins.size == others.size and every at, coin in coins {
-    coin.name == others[at].name
-      and is_permutation(coin.readings, others[at].readings)
-      and is_permutation(coin.measurements, others[at].measurements)
+    coin.name == others[at].name and is_permutation(coin.readings, others[at].readings)
   }
 }
 
@@ -74,10 +67,10 @@ spec fn is_blank_row(row: [List<u8>]) -> Bool {
   }
 }
 
-spec fn is_header(row: [List<u8>], with_photos: Bool) -> Bool {
+spec fn is_header<R: Reading>(row: [List<u8>]) -> Bool {
   column_of(row, "coin") is not none
     and column_of(row, "degrees") is not none
-    and (not with_photos or column_of(row, "photo") is not none)
+    and (not R.needs_photo or column_of(row, "photo") is not none)
     and not has_line_break(row)
 }
 
@@ -94,17 +87,27 @@ spec fn column_of(header: [List<u8>], heading: [u8]) -> Int? {
   if any other in column + 1..header.size { headings[other] == heading } { none } else { column }
 }
 
-spec fn entries_below(header: [List<u8>], rows: [List<List<u8>>], with_photos: Bool) -> [Entry] {
-  rows.filter_map(row => entry_in(header, row, with_photos))
+spec fn entries_below<R: Reading>(header: [List<u8>], rows: [List<List<u8>>]) -> [Entry<R>] {
+  rows.filter_map(row => entry_in<R>(header, row))
 }
 
-spec fn entry_in(header: [List<u8>], row: [List<u8>], with_photos: Bool) -> Entry? {
+spec fn entry_in<R: Reading>(header: [List<u8>], row: [List<u8>]) -> Entry<R>? {
   if row.size != header.size or has_line_break(row) { return none }
-  name = try name_of(row[try column_of(header, "coin")])
-  reading = try reading_of(row[try column_of(header, "degrees")])
-  if not with_photos { return Entry { name, reading, measurement: none } }
-  photo = try name_of(row[try column_of(header, "photo")])
-  Entry { name, reading, measurement: Measurement { photo, reading } }
+  name = try name_of(try cell_under("coin", header, row))
+  Entry { name, reading: try R.written_in(header, row) }
+}
+
+spec fn angle_in(header: [List<u8>], row: [List<u8>]) -> Angle? {
+  angle_of(try cell_under("degrees", header, row))
+}
+
+spec fn measurement_in(header: [List<u8>], row: [List<u8>]) -> Measurement? {
+  photo = try name_of(try cell_under("photo", header, row))
+  Measurement { photo, angle: try angle_in(header, row) }
+}
+
+spec fn cell_under(heading: [u8], header: [List<u8>], row: [List<u8>]) -> List<u8>? {
+  row.get(try column_of(header, heading))
 }
 
 // These three tidy a cell by the reader's own functions, which need it to be text.
@@ -125,6 +128,6 @@ spec fn names_something(name: Str) -> Bool {
   }
 }
 
-spec fn reading_of(cell: [u8]) -> Angle? {
+spec fn angle_of(cell: [u8]) -> Angle? {
   if is_text(cell) and angle.parse(unicode.trim(cell)) returns reading { reading } else { none }
 }

@@ -4,9 +4,9 @@ must not panic
 import cli
 import io
 import system
-import ./angle
+import ./angle { Angle }
 import ./axis { Threshold }
-import ./coins
+import ./coins { Measurement }
 import ./corrections { Corrections }
 import ./photos
 import ./report
@@ -34,7 +34,12 @@ Options is cli.Cli {
   set_aside as "--set-aside PHOTO"
 }
 
-fn Options.has_photos(self) -> Bool { @photos or not @turn.is_empty() or not @set_aside.is_empty() }
+fn Options.has_photos(self) -> Bool {
+  // A plain report would ignore a correction without a word.
+  claim if @turn.size + @set_aside.size > 0 { result }
+
+  @photos or not @turn.is_empty() or not @set_aside.is_empty()
+}
 
 fn Options.threshold(self) -> Threshold {
   // No threshold that was given is ignored, so their order can't matter.
@@ -106,7 +111,7 @@ fn run(options: Options) -> u8 {
   claim if result == 0 and options.has_photos() {
     any io.Reader.read_all(_, _) returned input {
       any Corrections.new(_, _) returned chosen {
-        measured = coins.parse(input, true)
+        measured = coins.parse_with_photos(input)
         reviews = photos.review_all(measured, chosen, options.threshold())
         chosen.are_all_in(measured)
           and io.printed() == report.write_with_photos(reviews, options.threshold()).bytes
@@ -115,9 +120,8 @@ fn run(options: Options) -> u8 {
   }
 
   // Each other exit code has its own causes.
-  claim (result == 1) == any io.Reader.read_all(_, _) returned input {
-    not coins.is_valid(input, options.has_photos())
-  }
+  claim (result == 1)
+    == any io.Reader.read_all(_, _) returned input { not is_accepted(input, options) }
 
   claim (result == 2) == (names_were_refused() or not io.Reader.read_all returned _)
   claim (result == 2)
@@ -130,8 +134,9 @@ fn run(options: Options) -> u8 {
   claim Corrections.new called
   claim (Corrections.refuse_unknown failed _) == any io.Reader.read_all(_, _) returned input {
     any Corrections.new(_, _) returned chosen {
-      coins.is_valid(input, options.has_photos())
-        and not chosen.are_all_in(coins.parse(input, options.has_photos()))
+      options.has_photos()
+        and is_accepted(input, options)
+        and not chosen.are_all_in(coins.parse_with_photos(input))
     }
   }
 
@@ -147,28 +152,36 @@ fn run(options: Options) -> u8 {
     return io.report(2, "die-axis: {e}")
   }
 
-  measured = coins.parse(input, options.has_photos()) catch problem {
-    return refuse(1, problem.message())
-  }
-
-  chosen.refuse_unknown(measured) catch names { return refuse(2, names.message()) }
-
   threshold = options.threshold()
-  output = if options.has_photos() {
-    report.write_with_photos(photos.review_all(measured, chosen, threshold), threshold)
-  } else {
-    report.write(measured, threshold)
+  if options.has_photos() {
+    measured = coins.parse_with_photos(input) catch problem { return refuse(1, problem.message()) }
+    chosen.refuse_unknown(measured) catch names { return refuse(2, names.message()) }
+    reviews = photos.review_all(measured, chosen, threshold)
+    return print_report(report.write_with_photos(reviews, threshold))
   }
 
-  io.with_stdout(print => print(output)) catch e {
-    return io.report(3, "die-axis: the output is incomplete: {e}")
-  }
-
-  0
+  measured = coins.parse(input) catch problem { return refuse(1, problem.message()) }
+  print_report(report.write(measured, threshold))
 }
 
 spec fn names_were_refused() -> Bool {
   Corrections.new failed _ or Corrections.refuse_unknown failed _
+}
+
+spec fn is_accepted(input: [u8], options: Options) -> Bool {
+  if options.has_photos() {
+    coins.is_valid<Measurement>(input)
+  } else {
+    coins.is_valid<Angle>(input)
+  }
+}
+
+fn print_report(text: Str) -> u8 {
+  io.with_stdout(print => print(text)) catch e {
+    return io.report(3, "die-axis: the output is incomplete: {e}")
+  }
+
+  0
 }
 
 fn refuse(code: u8, message: Str) -> u8 {

@@ -24,19 +24,15 @@ pub spec fn by_hand(measurements: [Measurement], chosen: Corrections) -> [Angle]
 }
 
 // The same for a whole file's rows, which then need no photographs.
-pub spec fn edited_by_hand(entries: [Entry], chosen: Corrections) -> [Entry] {
-  entries.filter_map(
-    entry => if entry.measurement is some(each) and chosen.for_photo(each.photo) != :set_aside {
-      some(Entry { name: entry.name, reading: retyped(each, chosen), measurement: none })
-    } else {
-      none
-    }
-  )
+pub spec fn edited_by_hand(entries: [Entry<Measurement>], chosen: Corrections) -> [Entry<Angle>] {
+  entries
+    .filter(entry => chosen.for_photo(entry.reading.photo) != :set_aside)
+    .map(entry => Entry<Angle> { name: entry.name, reading: retyped(entry.reading, chosen) })
 }
 
-pub proof fn each_coin_is_edited(name: [u8], entries: [Entry], chosen: Corrections) {
+pub proof fn each_coin_is_edited(name: [u8], entries: [Entry<Measurement>], chosen: Corrections) {
   claim coins.readings_of(name, edited_by_hand(entries, chosen))
-    == by_hand(coins.measurements_of(name, entries), chosen)
+    == by_hand(coins.readings_of(name, entries), chosen)
 
   if entries.size > 0 {
     each_coin_is_edited(name, entries[..entries.size - 1], chosen)
@@ -45,7 +41,7 @@ pub proof fn each_coin_is_edited(name: [u8], entries: [Entry], chosen: Correctio
 
 spec fn retyped(measured: Measurement, chosen: Corrections) -> Angle {
   turn = if chosen.for_photo(measured.photo) == :turned { 180 * degree } else { 0 }
-  (measured.reading + turn) % (360 * degree)
+  (measured.angle + turn) % (360 * degree)
 }
 
 // Each name has just one photograph, with its own correction and readings, and no others.
@@ -80,36 +76,44 @@ pub spec fn is_odd_among(photos: [Photo], photo: Photo, limit: Limit) -> Bool {
     and (odd.disagree(photo.readings, photo.readings, limit) or 2 * disagreeing > others.size)
 }
 
-pub fn review_all(measured: [Coin], chosen: Corrections, threshold: Threshold) -> List<Review> {
+pub fn review_all(
+  measured: [Coin<Measurement>],
+  chosen: Corrections,
+  threshold: Threshold,
+) -> List<Review> {
   claim result.size == measured.size
   claim every at, coin in measured { result[at] == review(coin, chosen, threshold) }
 
   measured.map(coin => review(coin, chosen, threshold))
 }
 
-pub fn review(coin: Coin, chosen: Corrections, threshold: Threshold) -> Review {
+pub fn review(coin: Coin<Measurement>, chosen: Corrections, threshold: Threshold) -> Review {
   claim result.name == coin.name
-  claim is_permutation(result.readings, by_hand(coin.measurements, chosen))
-  claim are_grouped(result.photos, coin.measurements, chosen)
+  claim is_permutation(result.readings, by_hand(coin.readings, chosen))
+  claim are_grouped(result.photos, coin.readings, chosen)
   claim every photo in result.photos {
     photo.is_odd == is_odd_among(result.photos, photo, min(threshold, 30 * degree))
   }
 
   // No correction goes unmarked, and no other coin is marked.
-  claim result.is_corrected()
-    == any each in coin.measurements { chosen.for_photo(each.photo) != :kept }
+  claim result.is_corrected() == any each in coin.readings { chosen.for_photo(each.photo) != :kept }
 
-  sorted = coin.measurements.sorted()
+  sorted = coin.readings.sorted()
   found = review_sorted(coin.name, sorted, chosen, threshold)
-  proof groups_are_reordered(found.photos, sorted, coin.measurements, chosen)
+  proof groups_are_reordered(found.photos, sorted, coin.readings, chosen)
   found
 }
 
-pub proof fn order_is_ignored(coin: Coin, other: Coin, chosen: Corrections, threshold: Threshold) {
-  require coin.name == other.name, is_permutation(coin.measurements, other.measurements)
+pub proof fn order_is_ignored(
+  coin: Coin<Measurement>,
+  other: Coin<Measurement>,
+  chosen: Corrections,
+  threshold: Threshold,
+) {
+  require coin.name == other.name, is_permutation(coin.readings, other.readings)
   claim review(coin, chosen, threshold) == review(other, chosen, threshold)
 
-  prove coin.measurements.sorted() == other.measurements.sorted()
+  prove coin.readings.sorted() == other.readings.sorted()
 }
 
 fn review_sorted(
@@ -155,9 +159,9 @@ fn after_any_turn(measured: Measurement, chosen: Corrections) -> Angle {
   claim result == retyped(measured, chosen)
 
   if chosen.for_photo(measured.photo) == :turned {
-    angle.turned(measured.reading, half_turn)
+    angle.turned(measured.angle, half_turn)
   } else {
-    measured.reading
+    measured.angle
   }
 }
 

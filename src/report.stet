@@ -2,7 +2,7 @@
 import unicode
 import ./angle { Angle }
 import ./axis { Threshold }
-import ./coins { Coin }
+import ./coins { Coin, Measurement }
 import ./corrections { Correction, Corrections }
 import ./hour
 import ./odd
@@ -22,7 +22,7 @@ const photo_alignments: [unicode.Align] = [:left, :left, :right, :right, :right,
 // A table with a longer name than this is too wide for a screen, even if it's lined up.
 const max_aligned_chars = 200
 
-pub fn write(measured: [Coin], threshold: Threshold) -> Text {
+pub fn write(measured: [Coin<Angle>], threshold: Threshold) -> Text {
   // The report is the whole table, and then the rules.
   claim any laid_out(cells, _) returned lines {
     cells == rows(measured, threshold) and result == lines + "\n" + legend(threshold)
@@ -72,13 +72,13 @@ fn laid_out(cells: [List<Text>], alignments: [unicode.Align]) -> Text {
 
 // If a file is accepted, so is any reordering of its rows, and the report is the same.
 pub proof fn order_is_ignored(input: [u8], shuffled: [u8], threshold: Threshold) {
-  require coins.is_valid(input, false), coins.is_reordering(input, shuffled)
+  require coins.is_valid<Angle>(input), coins.is_reordering(input, shuffled)
   claim write(coins.parse(input), threshold) == write(coins.parse(shuffled), threshold)
 
-  coins.order_is_ignored(input, [], shuffled, [], false)
+  coins.order_is_ignored<Angle>(input, [], shuffled, [])
   measured = coins.parse(input)
   others = coins.parse(shuffled)
-  coins.order_is_ignored(input, measured, shuffled, others, false)
+  coins.order_is_ignored<Angle>(input, measured, shuffled, others)
   alike_rows(measured, others, threshold)
 }
 
@@ -89,18 +89,21 @@ pub proof fn order_is_ignored_with_photos(
   chosen: Corrections,
   threshold: Threshold,
 ) {
-  require coins.is_valid(input, true), coins.is_reordering(input, shuffled)
-  claim chosen.are_all_in(coins.parse(input, true))
-    == chosen.are_all_in(coins.parse(shuffled, true))
-  claim write_with_photos(photos.review_all(coins.parse(input, true), chosen, threshold), threshold)
+  require coins.is_valid<Measurement>(input), coins.is_reordering(input, shuffled)
+  claim chosen.are_all_in(coins.parse_with_photos(input))
+    == chosen.are_all_in(coins.parse_with_photos(shuffled))
+  claim write_with_photos(
+    photos.review_all(coins.parse_with_photos(input), chosen, threshold),
+    threshold,
+  )
     == write_with_photos(
-      photos.review_all(coins.parse(shuffled, true), chosen, threshold),
+      photos.review_all(coins.parse_with_photos(shuffled), chosen, threshold),
       threshold,
     )
 
-  measured = coins.parse(input, true)
-  others = coins.parse(shuffled, true)
-  coins.order_is_ignored(input, measured, shuffled, others, true)
+  measured = coins.parse_with_photos(input)
+  others = coins.parse_with_photos(shuffled)
+  coins.order_is_ignored<Measurement>(input, measured, shuffled, others)
   alike_reviews(measured, others, chosen, threshold)
   alike_photo_names(measured, others, chosen)
 }
@@ -110,14 +113,14 @@ pub proof fn order_is_ignored_with_photos(
 pub proof fn same_as_by_hand(
   input: [u8],
   edited: [u8],
-  coin: Coin,
+  coin: Coin<Measurement>,
   chosen: Corrections,
   threshold: Threshold,
 ) {
-  require coins.is_valid(input, true), coins.is_valid(edited, false)
-  require coins.entries_in(edited, false)
-    == photos.edited_by_hand(coins.entries_in(input, true), chosen)
-  require coins.parse(input, true).has(coin)
+  require coins.is_valid<Measurement>(input), coins.is_valid<Angle>(edited)
+  require coins.entries_in<Angle>(edited)
+    == photos.edited_by_hand(coins.entries_in<Measurement>(input), chosen)
+  require coins.parse_with_photos(input).has(coin)
 
   spec review = photos.review(coin, chosen, threshold)
   spec cells = reviewed_row(review, threshold)
@@ -130,11 +133,11 @@ pub proof fn same_as_by_hand(
     }
   }
 
-  coin_has_readings(coin.name, coins.parse(edited), coins.entries_in(edited, false))
-  photos.each_coin_is_edited(coin.name, coins.entries_in(input, true), chosen)
+  coin_has_readings(coin.name, coins.parse(edited), coins.entries_in<Angle>(edited))
+  photos.each_coin_is_edited(coin.name, coins.entries_in<Measurement>(input), chosen)
   prove is_permutation(
     review.readings,
-    coins.readings_of(coin.name, coins.entries_in(edited, false)),
+    coins.readings_of(coin.name, coins.entries_in<Angle>(edited)),
   )
   prove every other in coins.parse(edited) {
     if other.name == coin.name {
@@ -147,7 +150,7 @@ pub proof fn same_as_by_hand(
   }
 }
 
-proof fn alike_rows(measured: [Coin], others: [Coin], threshold: Threshold) {
+proof fn alike_rows(measured: [Coin<Angle>], others: [Coin<Angle>], threshold: Threshold) {
   require coins.are_alike(measured, others)
   claim rows(measured, threshold) == rows(others, threshold)
 
@@ -158,7 +161,7 @@ proof fn alike_rows(measured: [Coin], others: [Coin], threshold: Threshold) {
   }
 }
 
-fn rows(measured: [Coin], threshold: Threshold) -> List<List<Text>> {
+fn rows(measured: [Coin<Angle>], threshold: Threshold) -> List<List<Text>> {
   claim result.size == measured.size + 1
   claim result[0] == headings
   claim every at, coin in measured { shows(result[at + 1], coin, threshold) }
@@ -169,7 +172,7 @@ fn rows(measured: [Coin], threshold: Threshold) -> List<List<Text>> {
 }
 
 // The five cells are the coin's name, its count of readings, and its estimate.
-spec fn shows(cells: [Text], coin: Coin, threshold: Threshold) -> Bool {
+spec fn shows(cells: [Text], coin: Coin<Angle>, threshold: Threshold) -> Bool {
   opaque
   estimate = axis.estimate(coin.readings, threshold)
   cells.size == 5
@@ -190,7 +193,7 @@ spec fn spread_text(spread: Angle, threshold: Threshold) -> [u8] {
   fixed_point_text(spread / pow10(angle.max_places - places), places)
 }
 
-fn row(coin: Coin, threshold: Threshold) -> List<Text> {
+fn row(coin: Coin<Angle>, threshold: Threshold) -> List<Text> {
   claim shows(result, coin, threshold)
 
   // A reader sees no hour beside two readings that are the threshold or more apart.

@@ -59,7 +59,7 @@ test "a coin's line has its cells, and little else, however long the other names
   lengths: Lengths,
 ) {
   letter = each("x", "\u{9322}")  // The second is two columns wide.
-  measured = lengths.map(length => Coin { name: letter.repeat(length), readings: [0] })
+  measured = lengths.map(length => Coin<Angle> { name: letter.repeat(length), readings: [0] })
   lines = write(measured, threshold).lines()
   expect lines[0].words().list() == ["coin", "readings", "average", "spread", "hour"]
   for at, coin in measured {
@@ -71,7 +71,7 @@ test "a coin's line has its cells, and little else, however long the other names
 }
 
 test "the columns are lined up unless a name has over 200 characters" {
-  short = Coin { name: "a", readings: [0] }
+  short = Coin<Angle> { name: "a", readings: [0] }
   widest = write([short, Coin { name: "é".repeat(200), readings: [0] }], threshold)
   too_wide = write([short, Coin { name: "é".repeat(201), readings: [0] }], threshold)
   expect widest.lines()[1] == "a".pad_end(200) + "         1     0.00    0.00  12"

@@ -2,8 +2,8 @@
 part of report
 
 proof fn alike_reviews(
-  measured: [Coin],
-  others: [Coin],
+  measured: [Coin<Measurement>],
+  others: [Coin<Measurement>],
   chosen: Corrections,
   threshold: Threshold,
 ) {
@@ -18,12 +18,16 @@ proof fn alike_reviews(
   }
 }
 
-proof fn alike_photo_names(measured: [Coin], others: [Coin], chosen: Corrections) {
+proof fn alike_photo_names(
+  measured: [Coin<Measurement>],
+  others: [Coin<Measurement>],
+  chosen: Corrections,
+) {
   require coins.are_alike(measured, others)
   claim chosen.are_all_in(measured) == chosen.are_all_in(others)
 }
 
-proof fn coin_has_readings(name: [u8], measured: [Coin], entries: [coins.Entry]) {
+proof fn coin_has_readings(name: [u8], measured: [Coin<Angle>], entries: [coins.Entry<Angle>]) {
   require coins.are_grouped(measured, entries)
   claim (coins.readings_of(name, entries).size > 0) == any coin in measured { coin.name == name }
 }
