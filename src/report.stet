@@ -1,6 +1,7 @@
 // Writes the tables of results, and the rules that they follow.
 import unicode
 import ./angle { Angle }
+import ./arc { Readings }
 import ./axis { Threshold }
 import ./coins { Coin, Measurement }
 import ./corrections { Correction, Corrections }
@@ -14,7 +15,7 @@ part proofs/report
 // against the tie rule.
 const usual_places = 2
 
-const headings: List<Text> = ["coin", "readings", "average", "spread", "hour"]
+const coin_headings: List<Text> = ["coin", "readings", "average", "spread", "hour"]
 const coin_alignments: [unicode.Align] = [:left, :right, :right, :right, :left]
 const photo_headings: List<Text> = ["coin", "photo", "readings", "average", "spread", "note"]
 const photo_alignments: [unicode.Align] = [:left, :left, :right, :right, :right, :left]
@@ -25,10 +26,10 @@ const max_aligned_chars = 200
 pub fn write(measured: [Coin<Angle>], threshold: Threshold) -> Text {
   // The report is the whole table, and then the rules.
   claim any laid_out(cells, _) returned lines {
-    cells == rows(measured, threshold) and result == lines + "\n" + legend(threshold)
+    cells == coin_rows(measured, threshold) and result == lines + "\n" + legend(threshold)
   }
 
-  laid_out(rows(measured, threshold), coin_alignments) + "\n" + legend(threshold)
+  laid_out(coin_rows(measured, threshold), coin_alignments) + "\n" + legend(threshold)
 }
 
 pub fn write_with_photos(reviews: [Review], threshold: Threshold) -> Text {
@@ -79,7 +80,7 @@ pub proof fn order_is_ignored(input: [u8], shuffled: [u8], threshold: Threshold)
   measured = coins.parse(input)
   others = coins.parse(shuffled)
   coins.order_is_ignored<Angle>(input, measured, shuffled, others)
-  alike_rows(measured, others, threshold)
+  alike_coin_rows(measured, others, threshold)
 }
 
 // That goes for a report on photographs too, whatever is corrected.
@@ -127,7 +128,7 @@ pub proof fn same_as_by_hand(
   claim (review.readings.size > 0) == any other in coins.parse(edited) { other.name == coin.name }
   claim every other in coins.parse(edited) {
     if other.name == coin.name {
-      plain = row(other, threshold)
+      plain = coin_row(other, threshold)
       cells[..4] == plain[..4]
         and (cells[4] == plain[4] or cells[4] == plain[4].bytes + " (corrected)".bytes)
     }
@@ -142,48 +143,58 @@ pub proof fn same_as_by_hand(
   prove every other in coins.parse(edited) {
     if other.name == coin.name {
       review.readings.size > 0
-        and row(Coin { name: review.name, readings: review.readings }, threshold)
-          == row(other, threshold)
+        and summarize(review.readings, threshold) == summarize(other.readings, threshold)
     }
   } by {
     axis.order_is_ignored(review.readings, other.readings, threshold)
   }
 }
 
-proof fn alike_rows(measured: [Coin<Angle>], others: [Coin<Angle>], threshold: Threshold) {
+proof fn alike_coin_rows(measured: [Coin<Angle>], others: [Coin<Angle>], threshold: Threshold) {
   require coins.are_alike(measured, others)
-  claim rows(measured, threshold) == rows(others, threshold)
+  claim coin_rows(measured, threshold) == coin_rows(others, threshold)
 
-  left = rows(measured, threshold)
-  right = rows(others, threshold)
+  left = coin_rows(measured, threshold)
+  right = coin_rows(others, threshold)
   prove every at in 0..measured.size { left[at + 1] == right[at + 1] } by {
     axis.order_is_ignored(measured[at].readings, others[at].readings, threshold)
   }
 }
 
-fn rows(measured: [Coin<Angle>], threshold: Threshold) -> List<List<Text>> {
-  claim result.size == measured.size + 1
-  claim result[0] == headings
-  claim every at, coin in measured { shows(result[at + 1], coin, threshold) }
+// What's printed of a set of readings, whether they're a coin's or one photograph's. The verdict is
+// the hour, or why there isn't one.
+data Summary { count: Text, average: Text, spread: Text, verdict: Text }
 
-  var all: List<List<Text>> = [headings]
-  for coin in measured { all.push(row(coin, threshold)) }
-  all
+fn summarize(readings: Readings, threshold: Threshold) -> Summary {
+  claim shows_numbers(result.count, result.average, result.spread, readings, threshold)
+  claim result.verdict == verdict_text(readings, threshold)
+
+  estimate = axis.estimate(readings, threshold)
+  average = estimate.axis.map(found => angle.format_down(found.average, usual_places)) else "-"
+
+  // With fewer places than the threshold, a spread that reaches it could be printed below it.
+  spread = angle.format_down(estimate.spread, max(usual_places, angle.places_in(threshold)))
+  verdict = match estimate.axis {
+    none => "ambiguous"
+    some(found) if found.is_tie => "{found.hour} (tie)"
+    some(found) => "{found.hour}"
+  }
+
+  Summary { count: "{readings.size}", average, spread, verdict }
 }
 
-// The five cells are the coin's name, its count of readings, and its estimate.
-spec fn shows(cells: [Text], coin: Coin<Angle>, threshold: Threshold) -> Bool {
-  opaque
-  estimate = axis.estimate(coin.readings, threshold)
-  cells.size == 5
-    and cells[0] == coin.name
-    and cells[1] == signed_decimal(coin.readings.size)
-    and cells[3] == spread_text(estimate.spread, threshold)
-    and match estimate.axis {
-      none => cells[2] == "-" and cells[4] == "ambiguous"
-      some(found) => cells[2] == two_places(found.average)
-        and cells[4] == signed_decimal(found.hour) + if found.is_tie { " (tie)".bytes } else { [] }
-    }
+spec fn shows_numbers(
+  count: [u8],
+  average: [u8],
+  spread: [u8],
+  readings: Readings,
+  threshold: Threshold,
+) -> Bool {
+  estimate = axis.estimate(readings, threshold)
+  count == signed_decimal(readings.size)
+    and average
+      == (if estimate.axis is some(found) { two_places(found.average) } else { "-".bytes })
+    and spread == spread_text(estimate.spread, threshold)
 }
 
 spec fn two_places(amount: Angle) -> [u8] { fixed_point_text(amount * 100 / angle.degree, 2) }
@@ -193,8 +204,34 @@ spec fn spread_text(spread: Angle, threshold: Threshold) -> [u8] {
   fixed_point_text(spread / pow10(angle.max_places - places), places)
 }
 
-fn row(coin: Coin<Angle>, threshold: Threshold) -> List<Text> {
-  claim shows(result, coin, threshold)
+spec fn verdict_text(readings: Readings, threshold: Threshold) -> [u8] {
+  match axis.estimate(readings, threshold).axis {
+    none => "ambiguous".bytes
+    some(found) => signed_decimal(found.hour) + if found.is_tie { " (tie)".bytes } else { [] }
+  }
+}
+
+fn coin_rows(measured: [Coin<Angle>], threshold: Threshold) -> List<List<Text>> {
+  claim result.size == measured.size + 1
+  claim result[0] == coin_headings
+  claim every at, coin in measured { shows_coin(result[at + 1], coin, threshold) }
+
+  var all: List<List<Text>> = [coin_headings]
+  for coin in measured { all.push(coin_row(coin, threshold)) }
+  all
+}
+
+// The five cells are the coin's name, its numbers and its verdict.
+spec fn shows_coin(cells: [Text], coin: Coin<Angle>, threshold: Threshold) -> Bool {
+  opaque
+  cells.size == 5
+    and cells[0] == coin.name
+    and shows_numbers(cells[1], cells[2], cells[3], coin.readings, threshold)
+    and cells[4] == verdict_text(coin.readings, threshold)
+}
+
+fn coin_row(coin: Coin<Angle>, threshold: Threshold) -> List<Text> {
+  claim shows_coin(result, coin, threshold)
 
   // A reader sees no hour beside two readings that are the threshold or more apart.
   claim every a in coin.readings {
@@ -217,48 +254,39 @@ fn row(coin: Coin<Angle>, threshold: Threshold) -> List<Text> {
     if angle.spells(result[3], printed) { (printed >= threshold) == (result[4] == "ambiguous") }
   }
 
-  estimate = axis.estimate(coin.readings, threshold)
-  average = estimate.axis.map(found => angle.format_down(found.average, usual_places)) else "-"
-
-  // With fewer places than the threshold, a spread that reaches it could be printed below it.
-  spread = angle.format_down(estimate.spread, max(usual_places, angle.places_in(threshold)))
-  verdict = match estimate.axis {
-    none => "ambiguous"
-    some(found) if found.is_tie => "{found.hour} (tie)"
-    some(found) => "{found.hour}"
-  }
-
-  [coin.name, "{coin.readings.size}", average, spread, verdict]
+  Summary { count, average, spread, verdict } = summarize(coin.readings, threshold)
+  [coin.name, count, average, spread, verdict]
 }
 
+// The table of coins, after the corrections.
 fn reviewed_rows(reviews: [Review], threshold: Threshold) -> List<List<Text>> {
   claim result.size == reviews.size + 1
-  claim result[0] == headings
+  claim result[0] == coin_headings
   claim every at, review in reviews { result[at + 1] == reviewed_row(review, threshold) }
 
-  var all: List<List<Text>> = [headings]
+  var all: List<List<Text>> = [coin_headings]
   for review in reviews { all.push(reviewed_row(review, threshold)) }
   all
 }
 
 fn reviewed_row(review: Review, threshold: Threshold) -> List<Text> {
   spec mark = if review.is_corrected() { " (corrected)".bytes } else { [] }
-  claim result.size == 5
+  claim result.size == 5 and result[0] == review.name
   claim if review.readings.size == 0 {
-    result[..4] == [review.name, "0", "-", "-"] and result[4] == "none".bytes + mark
+    result[1..4] == ["0", "-", "-"] and result[4] == "none".bytes + mark
   } else {
-    plain = row(Coin { name: review.name, readings: review.readings }, threshold)
-    result[..4] == plain[..4] and result[4] == plain[4].bytes + mark
+    shows_numbers(result[1], result[2], result[3], review.readings, threshold)
+      and result[4] == verdict_text(review.readings, threshold) + mark
   }
 
-  var cells: List<Text> = if review.readings.is_empty() {
-    [review.name, "0", "-", "-", "none"]
+  Summary { count, average, spread, verdict } = if review.readings.is_empty() {
+    Summary { count: "0", average: "-", spread: "-", verdict: "none" }
   } else {
-    row(Coin { name: review.name, readings: review.readings }, threshold)
+    summarize(review.readings, threshold)
   }
 
-  if review.is_corrected() { cells[4].add(" (corrected)") }
-  cells
+  marked = if review.is_corrected() { "{verdict} (corrected)" } else { verdict }
+  [review.name, count, average, spread, marked]
 }
 
 fn photo_rows(reviews: [Review], threshold: Threshold) -> List<List<Text>> {
@@ -295,14 +323,10 @@ spec fn shows_photos(cells: [List<Text>], lines: [Line], threshold: Threshold) -
 // The six cells are the two names, the photograph's own numbers, and its note.
 spec fn shows_photo(cells: [Text], coin_name: [u8], photo: Photo, threshold: Threshold) -> Bool {
   opaque
-  estimate = axis.estimate(photo.readings, threshold)
   cells.size == 6
     and cells[0] == coin_name
     and cells[1] == photo.name
-    and cells[2] == signed_decimal(photo.readings.size)
-    and cells[3]
-      == (if estimate.axis is some(found) { two_places(found.average) } else { "-".bytes })
-    and cells[4] == spread_text(estimate.spread, threshold)
+    and shows_numbers(cells[2], cells[3], cells[4], photo.readings, threshold)
     and match photo.correction {
       :kept => cells[5] == if photo.is_odd { "odd" } else { "-" }
       :turned => cells[5] == if photo.is_odd { "turned, odd" } else { "turned" }
@@ -310,12 +334,11 @@ spec fn shows_photo(cells: [Text], coin_name: [u8], photo: Photo, threshold: Thr
     }
 }
 
-// A photograph's numbers are those of a coin that has just its readings.
 fn photo_row(coin_name: Str, photo: Photo, threshold: Threshold) -> List<Text> {
   claim shows_photo(result, coin_name, photo, threshold)
 
-  alone = row(Coin { name: photo.name, readings: photo.readings }, threshold)
-  [coin_name, photo.name, alone[1], alone[2], alone[3], note(photo.correction, photo.is_odd)]
+  Summary { count, average, spread, .. } = summarize(photo.readings, threshold)
+  [coin_name, photo.name, count, average, spread, note(photo.correction, photo.is_odd)]
 }
 
 table note(correction: Correction, is_odd: Bool) -> Str {

@@ -2,7 +2,7 @@ const threshold: Threshold = 150 * angle.degree
 
 fn row_for(degrees: Str) -> Text {
   readings = degrees.words().map(word => angle.parse(word))
-  row(Coin { name: "a", readings }, threshold).join("|")
+  coin_row(Coin { name: "a", readings }, threshold).join("|")
 }
 
 expect row_for("359 1") == "a|2|0.00|2.00|12"
