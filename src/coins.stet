@@ -3,6 +3,7 @@ import csv
 import unicode
 import ./angle { Angle }
 import ./catalog
+import ./spelling
 
 part layout, proofs/coins
 
@@ -176,21 +177,13 @@ fn find_columns<R: Reading>(header: [Text], line: Size) -> Columns {
   claim if succeeds { result.header == cells(header) }
 
   refuse_joined_lines(header, line)
-  headings = header.map(heading => heading_in(heading))
+  headings = header.map(heading => spelling.heading_in(heading))
   prove cells(headings) == cells(header).map(cell => heading_of(cell))
   name = find_column(headings, "coin") else fail Problem.bad_header
   degrees = find_column(headings, "degrees") else fail Problem.bad_header
   photo = find_column(headings, "photo")
   if R.needs_photo and photo is none { fail Problem.no_photo_column }
   Columns { count: header.size, name, degrees, photo, header: proof_only(cells(header)) }
-}
-
-fn heading_in(cell: Str) -> Text {
-  // The claims about a file call this, and assume that it returns.
-  claim never panics
-  claim terminates
-
-  as_seen(cell).lower_ascii()
 }
 
 fn read_row<R: Reading>(row: [Text], line: Size, columns: Columns) -> (Text, R) {
@@ -205,8 +198,8 @@ fn read_row<R: Reading>(row: [Text], line: Size, columns: Columns) -> (Text, R) 
   refuse_joined_lines(row, line)
   if row.size != columns.count { fail csv.ParseError { line, kind: :wrong_cell_count } }
 
-  name = name_in(row[columns.name]) else fail Problem.no_name(line)
-  if is_ditto(name) { fail Problem.ditto_name(line) }
+  name = spelling.name_in(row[columns.name]) else fail Problem.no_name(line)
+  if spelling.is_ditto(name) { fail Problem.ditto_name(line) }
   (name, R.from_row(row, line, columns))
 }
 
@@ -242,8 +235,8 @@ pub Measurement is Reading {
   fn from_row(row: [Text], line: Size, columns: Columns) -> Measurement {
     direction = Angle.from_row(row, line, columns)
     column = columns.photo else fail Problem.no_photo_column
-    photo = name_in(row[column]) else fail Problem.no_photo(line)
-    if is_ditto(photo) { fail Problem.ditto_photo(line) }
+    photo = spelling.name_in(row[column]) else fail Problem.no_photo(line)
+    if spelling.is_ditto(photo) { fail Problem.ditto_photo(line) }
     Measurement { photo, angle: direction }
   }
 
@@ -258,38 +251,6 @@ fn refuse_joined_lines(row: [Text], line: Size) {
   claim fails == has_line_break(cells(row))
 
   if row.any(cell => cell.has('\n') or cell.has('\r')) { fail Problem.joined_lines(line) }
-}
-
-// A difference that can't be seen mustn't split a coin in two, since each half would get an hour
-// even if they point in opposite directions.
-pub fn name_in(cell: Str) -> Text? {
-  name = unicode.nfc(as_seen(cell))
-  if name.is_empty() { none } else { name }
-}
-
-// As a name of its own, a ditto mark would take a reading away from the row that it points to.
-fn is_ditto(name: Str) -> Bool {
-  name.chars.all(char => char is ' ' | '"' | '\'' | '\u{201c}' | '\u{201d}' | '\u{3003}')
-}
-
-// Keeps the visible characters, with one plain space wherever there was whitespace between them.
-fn as_seen(text: Str) -> Text {
-  var visible = "", is_after_space = false
-  for char in text.chars {
-    if char.is_space() {
-      is_after_space = true
-    } else if not is_invisible(char) {
-      if is_after_space and not visible.is_empty() { visible.push(' ') }
-      visible.push_char(char)
-      is_after_space = false
-    }
-  }
-
-  visible
-}
-
-fn is_invisible(char: Char) -> Bool {
-  unicode.is_default_ignorable(char) or unicode.category(char) is :control
 }
 
 // Skips blank rows, which may be a line of spaces, or of commas if a spreadsheet saved it.

@@ -58,23 +58,6 @@ test "a name that can't be seen is no name" {
   expect parse("coin,degrees\n{name},1") fails :no_name(2)
 }
 
-// Unicode's own tables say what can be seen.
-test "every character that can be seen tells names apart, and no other does" {
-  set_time_limit(120s)
-  for code in 0..=0x10ffff {
-    char = Char.of(u32(code)) else continue
-    if char.is_space() {
-      expect name_in("{char}RIC{char}4 {char}a{char}") == "RIC 4 a"
-      expect name_in("{char}") is none
-    } else if unicode.is_default_ignorable(char) or unicode.category(char) is :control {
-      expect name_in("{char} Ni{char}\u{302}mes {char} 4{char}") == "Nîmes 4"
-      expect name_in("{char}") is none
-    } else {
-      expect name_in("4{char}4") == unicode.nfc("4{char}4")
-    }
-  }
-}
-
 test "a row that can't be read is named" {
   expect problem_with("coin,degrees\na,1\n\na,x")
     == `line 4: the reading "x" isn't a plain decimal number, such as 172.5`

@@ -1,5 +1,6 @@
 // Which photographs the user chose to turn or to set aside.
 import ./coins { Coin, Measurement }
+import ./spelling
 
 pub type Correction = kept | turned | set_aside
 
@@ -104,12 +105,12 @@ spec fn is_in_a_row(photo: [u8], measured: [Coin<Measurement>]) -> Bool {
 // A name that can't be seen becomes the empty one, which no row has.
 fn tidied(typed: [Text]) -> List<Text> {
   claim result.strictly_sorted((a, b) => a < b)
-  claim every name in typed { result.has(coins.name_in(name) else "") }
+  claim every name in typed { result.has(spelling.name_in(name) else "") }
   claim every photo in result {
-    any name in typed { photo == (coins.name_in(name) else "") }
+    any name in typed { photo == (spelling.name_in(name) else "") }
   }
 
-  var names: List<Text> = typed.map(name => coins.name_in(name) else "")
+  var names: List<Text> = typed.map(name => spelling.name_in(name) else "")
   names.sort()
   names.dedup()
   names

@@ -114,11 +114,15 @@ spec fn cell_under(heading: [u8], header: [List<u8>], row: [List<u8>]) -> List<u
 spec fn is_text(cell: [u8]) -> Bool { is_utf8(cell) and cell.size <= Size.max_items() }
 
 spec fn heading_of(cell: [u8]) -> [u8] {
-  if is_text(cell) { heading_in(cell).bytes } else { [] }
+  if is_text(cell) { spelling.heading_in(cell).bytes } else { [] }
 }
 
 spec fn name_of(cell: [u8]) -> Text? {
-  if is_text(cell) and name_in(cell) is some(name) and names_something(name) { name } else { none }
+  if is_text(cell) and spelling.name_in(cell) is some(name) and names_something(name) {
+    name
+  } else {
+    none
+  }
 }
 
 // Ditto marks only point to another row, so a name needs more than those and spaces.
