@@ -3,12 +3,29 @@ import csv
 import unicode
 import ./angle { Angle }
 import ./catalog
+import ./file_format {
+  Entry, cells, column_of, entries_below, entries_in, entry_in, filled_rows, is_csv, is_valid,
+  rows_in,
+}
 import ./spelling
 
-part layout, proofs/coins
+part proofs/coins
 
 // Each reading is an Angle, or a Measurement if the photographs were read.
 pub data Coin<R> { name: Text, readings: List<R> } where readings.size > 0
+
+// Each name has just one coin, with all of that name's readings and no others.
+pub spec fn are_grouped<R: Reading>(coins: [Coin<R>], entries: [Entry<R>]) -> Bool {
+  coins.strictly_sorted((a, b) => catalog.comes_before(a.name, b.name))
+    and (every coin in coins { coin.readings == readings_of(coin.name, entries) })
+    and every entry in entries {
+      any coin in coins { coin.name == entry.name }
+    }
+}
+
+pub spec fn readings_of<R: Reading>(name: [u8], entries: [Entry<R>]) -> [R] {
+  entries.filter(entry => entry.name == name).map(entry => entry.reading)
+}
 
 pub data Measurement { photo: Text, angle: Angle }
 
@@ -87,6 +104,13 @@ fn coins_in<R: Reading>(input: [u8]) -> List<Coin<R>> {
   coins
 }
 
+// These are the same coins in the same order, though each one's readings may be in another.
+pub spec fn are_alike<R: Reading>(coins: [Coin<R>], others: [Coin<R>]) -> Bool {
+  coins.size == others.size and every at, coin in coins {
+    coin.name == others[at].name and is_permutation(coin.readings, others[at].readings)
+  }
+}
+
 // Reordering the rows of a valid file leaves it valid, and only reorders each coin's readings.
 pub proof fn order_is_ignored<R: Reading>(
   input: [u8],
@@ -94,7 +118,7 @@ pub proof fn order_is_ignored<R: Reading>(
   shuffled: [u8],
   others: [Coin<R>],
 ) {
-  require is_valid<R>(input), is_reordering(input, shuffled)
+  require is_valid<R>(input), file_format.is_reordering(input, shuffled)
   claim is_valid<R>(shuffled)
   claim if are_grouped(coins, entries_in<R>(input))
       and are_grouped(others, entries_in<R>(shuffled)) {
@@ -173,12 +197,14 @@ type Columns {
   claim column_of(@header, "photo") == @photo
 
 fn find_columns<R: Reading>(header: [Text], line: Size) -> Columns {
-  claim succeeds == is_header<R>(cells(header))
+  claim succeeds
+    == (file_format.is_header(cells(header))
+      and (not R.needs_photo or column_of(cells(header), "photo") is not none))
   claim if succeeds { result.header == cells(header) }
 
   refuse_joined_lines(header, line)
   headings = header.map(heading => spelling.heading_in(heading))
-  prove cells(headings) == cells(header).map(cell => heading_of(cell))
+  prove cells(headings) == cells(header).map(cell => file_format.heading_of(cell))
   name = find_column(headings, "coin") else fail Problem.bad_header
   degrees = find_column(headings, "degrees") else fail Problem.bad_header
   photo = find_column(headings, "photo")
@@ -226,7 +252,9 @@ pub Angle is Reading {
     angle.parse(cell) catch reason { fail Problem.bad_reading(line, cell, reason) }
   }
 
-  spec fn written_in(header: [List<u8>], row: [List<u8>]) -> Angle? { angle_in(header, row) }
+  spec fn written_in(header: [List<u8>], row: [List<u8>]) -> Angle? {
+    file_format.angle_in(header, row)
+  }
 }
 
 pub Measurement is Reading {
@@ -241,14 +269,14 @@ pub Measurement is Reading {
   }
 
   spec fn written_in(header: [List<u8>], row: [List<u8>]) -> Measurement? {
-    measurement_in(header, row)
+    file_format.measurement_in(header, row)
   }
 }
 
 // CSV makes one cell of all that's between two stray quotes, such as ditto marks, and the readings
 // there would be lost. Nothing tells that from a note of several lines, so those are refused too.
 fn refuse_joined_lines(row: [Text], line: Size) {
-  claim fails == has_line_break(cells(row))
+  claim fails == file_format.has_line_break(cells(row))
 
   if row.any(cell => cell.has('\n') or cell.has('\r')) { fail Problem.joined_lines(line) }
 }

@@ -8,6 +8,7 @@ import ./angle { Angle }
 import ./axis { Threshold }
 import ./coins { Measurement }
 import ./corrections { Corrections }
+import ./file_format
 import ./photos
 import ./report
 
@@ -170,9 +171,9 @@ spec fn names_were_refused() -> Bool {
 
 spec fn is_accepted(input: [u8], options: Options) -> Bool {
   if options.has_photos() {
-    coins.is_valid<Measurement>(input)
+    file_format.is_valid<Measurement>(input)
   } else {
-    coins.is_valid<Angle>(input)
+    file_format.is_valid<Angle>(input)
   }
 }
 

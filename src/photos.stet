@@ -3,8 +3,9 @@ import ./angle { Angle, degree, half_turn }
 import ./arc { Arc, Readings }
 import ./axis { Threshold }
 import ./catalog
-import ./coins { Coin, Entry, Measurement }
+import ./coins { Coin, Measurement }
 import ./corrections { Correction, Corrections }
+import ./file_format { Entry }
 import ./odd { Limit, Peers }
 
 part proofs/photos

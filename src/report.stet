@@ -5,6 +5,7 @@ import ./arc { Readings }
 import ./axis { Threshold }
 import ./coins { Coin, Measurement }
 import ./corrections { Correction, Corrections }
+import ./file_format
 import ./hour
 import ./odd
 import ./photos { Photo, Review }
@@ -73,7 +74,7 @@ fn laid_out(cells: [List<Text>], alignments: [unicode.Align]) -> Text {
 
 // If a file is accepted, so is any reordering of its rows, and the report is the same.
 pub proof fn order_is_ignored(input: [u8], shuffled: [u8], threshold: Threshold) {
-  require coins.is_valid<Angle>(input), coins.is_reordering(input, shuffled)
+  require file_format.is_valid<Angle>(input), file_format.is_reordering(input, shuffled)
   claim write(coins.parse(input), threshold) == write(coins.parse(shuffled), threshold)
 
   coins.order_is_ignored<Angle>(input, [], shuffled, [])
@@ -90,7 +91,7 @@ pub proof fn order_is_ignored_with_photos(
   chosen: Corrections,
   threshold: Threshold,
 ) {
-  require coins.is_valid<Measurement>(input), coins.is_reordering(input, shuffled)
+  require file_format.is_valid<Measurement>(input), file_format.is_reordering(input, shuffled)
   claim chosen.are_all_in(coins.parse_with_photos(input))
     == chosen.are_all_in(coins.parse_with_photos(shuffled))
   claim write_with_photos(
@@ -118,9 +119,9 @@ pub proof fn same_as_by_hand(
   chosen: Corrections,
   threshold: Threshold,
 ) {
-  require coins.is_valid<Measurement>(input), coins.is_valid<Angle>(edited)
-  require coins.entries_in<Angle>(edited)
-    == photos.edited_by_hand(coins.entries_in<Measurement>(input), chosen)
+  require file_format.is_valid<Measurement>(input), file_format.is_valid<Angle>(edited)
+  require file_format.entries_in<Angle>(edited)
+    == photos.edited_by_hand(file_format.entries_in<Measurement>(input), chosen)
   require coins.parse_with_photos(input).has(coin)
 
   spec review = photos.review(coin, chosen, threshold)
@@ -134,11 +135,11 @@ pub proof fn same_as_by_hand(
     }
   }
 
-  coin_has_readings(coin.name, coins.parse(edited), coins.entries_in<Angle>(edited))
-  photos.each_coin_is_edited(coin.name, coins.entries_in<Measurement>(input), chosen)
+  coin_has_readings(coin.name, coins.parse(edited), file_format.entries_in<Angle>(edited))
+  photos.each_coin_is_edited(coin.name, file_format.entries_in<Measurement>(input), chosen)
   prove is_permutation(
     review.readings,
-    coins.readings_of(coin.name, coins.entries_in<Angle>(edited)),
+    coins.readings_of(coin.name, file_format.entries_in<Angle>(edited)),
   )
   prove every other in coins.parse(edited) {
     if other.name == coin.name {

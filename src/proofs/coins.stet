@@ -16,8 +16,6 @@ spec fn have_different_names<R: Reading>(coins: [Coin<R>]) -> Bool {
   }
 }
 
-spec fn cells(row: [Text]) -> [List<u8>] { row.map(cell => cell.bytes) }
-
 // The reader is as `csv.reader` made it, apart from how far it has read.
 spec fn is_ready(rows: csv.Reader) -> Bool {
   rows.separator_byte() == ','

@@ -27,7 +27,11 @@ proof fn alike_photo_names(
   claim chosen.are_all_in(measured) == chosen.are_all_in(others)
 }
 
-proof fn coin_has_readings(name: [u8], measured: [Coin<Angle>], entries: [coins.Entry<Angle>]) {
+proof fn coin_has_readings(
+  name: [u8],
+  measured: [Coin<Angle>],
+  entries: [file_format.Entry<Angle>],
+) {
   require coins.are_grouped(measured, entries)
   claim (coins.readings_of(name, entries).size > 0) == any coin in measured { coin.name == name }
 }

@@ -1,16 +1,22 @@
-// Says what a file of readings holds, for the claims in coins.stet. None of it is ever run.
-part of coins
+// Says which files are accepted and what they hold, for the claims about reading one. None of it is
+// ever run.
+import csv
+import unicode
+import ./angle { Angle }
+import ./coins { Measurement, Reading }
+import ./spelling
 
 // What one row says.
 pub spec data Entry<R> { name: List<u8>, reading: R }
 
-// The file has a header and at least one more row, and every row can be read.
+// The file has a header and at least one more row, and every row can be read. R says what a row
+// has to hold, so with Measurement the file needs the column photo too.
 pub spec fn is_valid<R: Reading>(input: [u8]) -> Bool {
   rows = rows_in(input)
   is_utf8(input)
     and is_csv(csv.without_bom(input, true))
     and rows.size >= 2
-    and is_header<R>(rows[0])
+    and is_header(rows[0])
     and every row in rows[1..] { entry_in<R>(rows[0], row) is not none }
 }
 
@@ -18,19 +24,6 @@ pub spec fn is_valid<R: Reading>(input: [u8]) -> Bool {
 pub spec fn entries_in<R: Reading>(input: [u8]) -> [Entry<R>] {
   rows = rows_in(input)
   if rows.size == 0 { [] } else { entries_below<R>(rows[0], rows[1..]) }
-}
-
-// Each name has just one coin, with all of that name's readings and no others.
-pub spec fn are_grouped<R: Reading>(coins: [Coin<R>], entries: [Entry<R>]) -> Bool {
-  coins.strictly_sorted((a, b) => catalog.comes_before(a.name, b.name))
-    and (every coin in coins { coin.readings == readings_of(coin.name, entries) })
-    and every entry in entries {
-      any coin in coins { coin.name == entry.name }
-    }
-}
-
-pub spec fn readings_of<R: Reading>(name: [u8], entries: [Entry<R>]) -> [R] {
-  entries.filter(entry => entry.name == name).map(entry => entry.reading)
 }
 
 // The second is a CSV file too, with the same header, and the same rows below it in any order.
@@ -45,19 +38,14 @@ pub spec fn is_reordering(input: [u8], shuffled: [u8]) -> Bool {
     and is_permutation(rows[1..], others[1..])
 }
 
-// These are the same coins in the same order, though each one's readings may be in another.
-pub spec fn are_alike<R: Reading>(coins: [Coin<R>], others: [Coin<R>]) -> Bool {
-  coins.size == others.size and every at, coin in coins {
-    coin.name == others[at].name and is_permutation(coin.readings, others[at].readings)
-  }
-}
-
 // The rows that aren't blank. Each is a list of cells, and each cell is its bytes.
 pub spec fn rows_in(input: [u8]) -> [List<List<u8>>] { filled_rows(csv.without_bom(input, true)) }
 
-spec fn is_csv(text: [u8]) -> Bool { csv.is_table(text, ',', Size.largest()) }
+pub spec fn cells(row: [Text]) -> [List<u8>] { row.map(cell => cell.bytes) }
 
-spec fn filled_rows(text: [u8]) -> [List<List<u8>>] {
+pub spec fn is_csv(text: [u8]) -> Bool { csv.is_table(text, ',', Size.largest()) }
+
+pub spec fn filled_rows(text: [u8]) -> [List<List<u8>>] {
   csv.table_of(text, ',').filter(row => not is_blank_row(row))
 }
 
@@ -67,19 +55,18 @@ spec fn is_blank_row(row: [List<u8>]) -> Bool {
   }
 }
 
-spec fn is_header<R: Reading>(row: [List<u8>]) -> Bool {
+pub spec fn is_header(row: [List<u8>]) -> Bool {
   column_of(row, "coin") is not none
     and column_of(row, "degrees") is not none
-    and (not R.needs_photo or column_of(row, "photo") is not none)
     and not has_line_break(row)
 }
 
-spec fn has_line_break(row: [List<u8>]) -> Bool {
+pub spec fn has_line_break(row: [List<u8>]) -> Bool {
   any cell in row { cell.has('\n') or cell.has('\r') }
 }
 
 // The column that has this heading, if just one does.
-spec fn column_of(header: [List<u8>], heading: [u8]) -> Int? {
+pub spec fn column_of(header: [List<u8>], heading: [u8]) -> Int? {
   claim if result is some(column) { 0 <= column < header.size }
 
   headings = header.map(cell => heading_of(cell))
@@ -87,21 +74,21 @@ spec fn column_of(header: [List<u8>], heading: [u8]) -> Int? {
   if any other in column + 1..header.size { headings[other] == heading } { none } else { column }
 }
 
-spec fn entries_below<R: Reading>(header: [List<u8>], rows: [List<List<u8>>]) -> [Entry<R>] {
+pub spec fn entries_below<R: Reading>(header: [List<u8>], rows: [List<List<u8>>]) -> [Entry<R>] {
   rows.filter_map(row => entry_in<R>(header, row))
 }
 
-spec fn entry_in<R: Reading>(header: [List<u8>], row: [List<u8>]) -> Entry<R>? {
+pub spec fn entry_in<R: Reading>(header: [List<u8>], row: [List<u8>]) -> Entry<R>? {
   if row.size != header.size or has_line_break(row) { return none }
   name = try name_of(try cell_under("coin", header, row))
   Entry { name, reading: try R.written_in(header, row) }
 }
 
-spec fn angle_in(header: [List<u8>], row: [List<u8>]) -> Angle? {
+pub spec fn angle_in(header: [List<u8>], row: [List<u8>]) -> Angle? {
   angle_of(try cell_under("degrees", header, row))
 }
 
-spec fn measurement_in(header: [List<u8>], row: [List<u8>]) -> Measurement? {
+pub spec fn measurement_in(header: [List<u8>], row: [List<u8>]) -> Measurement? {
   photo = try name_of(try cell_under("photo", header, row))
   Measurement { photo, angle: try angle_in(header, row) }
 }
@@ -113,7 +100,7 @@ spec fn cell_under(heading: [u8], header: [List<u8>], row: [List<u8>]) -> List<u
 // These three tidy a cell by the reader's own functions, which need it to be text.
 spec fn is_text(cell: [u8]) -> Bool { is_utf8(cell) and cell.size <= Size.max_items() }
 
-spec fn heading_of(cell: [u8]) -> [u8] {
+pub spec fn heading_of(cell: [u8]) -> [u8] {
   if is_text(cell) { spelling.heading_in(cell).bytes } else { [] }
 }
 
