@@ -3,10 +3,12 @@ import csv
 import unicode
 import ./angle { Angle }
 import ./catalog
+import ./csv_rows
 import ./file_format {
   Entry, cells, column_of, entries_below, entries_in, entry_in, filled_rows, is_csv, is_valid,
   rows_in,
 }
+import ./problems { Problem }
 import ./spelling
 
 part proofs/coins
@@ -30,36 +32,6 @@ pub spec fn readings_of<R: Reading>(name: [u8], entries: [Entry<R>]) -> [R] {
 pub data Measurement { photo: Text, angle: Angle }
 
 pub Measurement is Ordered
-
-pub type Problem =
-  | not_utf8(line: Size)
-  | no_readings
-  | bad_header
-  | no_photo_column
-  | bad_csv(csv.ParseError)
-  | joined_lines(line: Size)
-  | no_name(line: Size)
-  | no_photo(line: Size)
-  | ditto_name(line: Size)
-  | ditto_photo(line: Size)
-  | bad_reading(line: Size, cell: Text, reason: angle.ParseError)
-
-pub fn Problem.message(self) -> Text {
-  match self {
-    :not_utf8(line) => "line {line}: the input isn't UTF-8 text"
-    :no_readings => "the input has no readings"
-    :bad_header => "the first row has to name these two columns, once each: coin,degrees"
-    :no_photo_column => "the first row has to name the column photo, once"
-    :bad_csv(error) => "line {error.line}: {error.kind.message()}"
-    :joined_lines(line) =>
-      "line {line}: a quote isn't closed on this line, and each row has to be one line"
-    :no_name(line) => "line {line}: the coin has no name"
-    :no_photo(line) => "line {line}: the photograph has no name"
-    :ditto_name(line) => "line {line}: a ditto mark isn't a name, so write out the coin's"
-    :ditto_photo(line) => "line {line}: a ditto mark isn't a name, so write out the photograph's"
-    :bad_reading(line, cell, reason) => "line {line}: the reading \"{cell}\" {reason.message}"
-  }
-}
 
 // Ignores any column of photographs.
 pub fn parse(input: [u8]) -> List<Coin<Angle>> {
@@ -85,8 +57,7 @@ fn coins_in<R: Reading>(input: [u8]) -> List<Coin<R>> {
 
   // A mistake above the first line that isn't UTF-8 has to be named first.
   text = leading_text(input)
-  by_name = readings_by_name<R>(text) catch csv.ParseError(error) { fail Problem.bad_csv(error) }
-
+  by_name = readings_by_name<R>(text)
   if text.size < input.size { fail Problem.not_utf8(text.count("\n") + 1) }
   if by_name.is_empty() { fail Problem.no_readings }
 
@@ -149,25 +120,26 @@ fn readings_by_name<R: Reading>(text: Str) -> Map<Text, List<R>> {
   claim if succeeds { holds(result, entries_in<R>(text)) }
 
   var rows = csv.reader(text, ',')
-  if not next_filled_row(edit rows) { return Map() }
+  if not csv_rows.next(edit rows) { return Map() }
 
   spec header = cells(rows.row)
   spec body = filled_rows(rows.remaining())
   prove rows_in(text) == [header] + body
   prove rows_in(text)[0] == header and rows_in(text)[1..] == body
-  columns = find_columns<R>(rows.row, rows.line)
+  prove if is_valid<R>(text) { entry_in<R>(header, body[0]) is not none }
+  columns = find_columns<R>(rows.row)
 
   var by_name = Map<Text, List<R>>()
   spec var done: List<List<List<u8>>> = []
   loop {
-    invariant is_ready(rows)
+    invariant csv_rows.is_ready(rows)
     invariant is_csv(rows.remaining()) == is_csv(csv.without_bom(text, true))
     invariant body == done + filled_rows(rows.remaining())
     invariant every row in done { entry_in<R>(header, row) is not none }
     invariant by_name.is_empty() == (done.size == 0)
     invariant holds(by_name, entries_below<R>(header, done))
 
-    if not next_filled_row(edit rows) { break }
+    if not csv_rows.next(edit rows) { break }
     spec row = cells(rows.row)
     prove body[done.size] == row
     (name, reading) = read_row<R>(rows.row, rows.line, columns)
@@ -196,13 +168,13 @@ type Columns {
   claim column_of(@header, "coin") == @name and column_of(@header, "degrees") == @degrees
   claim column_of(@header, "photo") == @photo
 
-fn find_columns<R: Reading>(header: [Text], line: Size) -> Columns {
+fn find_columns<R: Reading>(header: [Text]) -> Columns {
+  proved require not file_format.has_line_break(cells(header))
   claim succeeds
     == (file_format.is_header(cells(header))
       and (not R.needs_photo or column_of(cells(header), "photo") is not none))
   claim if succeeds { result.header == cells(header) }
 
-  refuse_joined_lines(header, line)
   headings = header.map(heading => spelling.heading_in(heading))
   prove cells(headings) == cells(header).map(cell => file_format.heading_of(cell))
   name = find_column(headings, "coin") else fail Problem.bad_header
@@ -213,6 +185,7 @@ fn find_columns<R: Reading>(header: [Text], line: Size) -> Columns {
 }
 
 fn read_row<R: Reading>(row: [Text], line: Size, columns: Columns) -> (Text, R) {
+  proved require not file_format.has_line_break(cells(row))
   claim succeeds == (entry_in<R>(columns.header, cells(row)) is not none)
   claim if succeeds {
     identical(
@@ -221,8 +194,9 @@ fn read_row<R: Reading>(row: [Text], line: Size, columns: Columns) -> (Text, R) 
     )
   }
 
-  refuse_joined_lines(row, line)
-  if row.size != columns.count { fail csv.ParseError { line, kind: :wrong_cell_count } }
+  if row.size != columns.count {
+    fail Problem.bad_csv(csv.ParseError { line, kind: :wrong_cell_count })
+  }
 
   name = spelling.name_in(row[columns.name]) else fail Problem.no_name(line)
   if spelling.is_ditto(name) { fail Problem.ditto_name(line) }
@@ -270,51 +244,6 @@ pub Measurement is Reading {
 
   spec fn written_in(header: [List<u8>], row: [List<u8>]) -> Measurement? {
     file_format.measurement_in(header, row)
-  }
-}
-
-// CSV makes one cell of all that's between two stray quotes, such as ditto marks, and the readings
-// there would be lost. Nothing tells that from a note of several lines, so those are refused too.
-fn refuse_joined_lines(row: [Text], line: Size) {
-  claim fails == file_format.has_line_break(cells(row))
-
-  if row.any(cell => cell.has('\n') or cell.has('\r')) { fail Problem.joined_lines(line) }
-}
-
-// Skips blank rows, which may be a line of spaces, or of commas if a spreadsheet saved it.
-fn next_filled_row(edit rows: csv.Reader) -> Bool {
-  proved require is_ready(rows)
-  claim if fails { not is_csv((old rows).remaining()) }
-  claim if succeeds {
-    is_ready(rows) and is_csv(rows.remaining()) == is_csv((old rows).remaining())
-  }
-
-  claim if succeeds and result {
-    filled_rows((old rows).remaining()) == [cells(rows.row)] + filled_rows(rows.remaining())
-  }
-
-  claim if succeeds and not result {
-    filled_rows((old rows).remaining()).size == 0 and rows.remaining() == ""
-  }
-
-  while next_row(edit rows) {
-    invariant is_ready(rows)
-    invariant is_csv(rows.remaining()) == is_csv((old rows).remaining())
-    invariant filled_rows(rows.remaining()) == filled_rows((old rows).remaining())
-
-    if not rows.row.all(cell => cell.is_blank()) { return true }
-  }
-
-  false
-}
-
-// An open quote takes in the lines below it, and csv finds fault with whichever has the next quote.
-// The cells that it had read by then show whether it had left the row's own line.
-fn next_row(edit rows: csv.Reader) -> Bool {
-  rows.next() catch error {
-    if error.kind is :unclosed_quote { fail Problem.joined_lines(rows.line) }
-    refuse_joined_lines(rows.row, rows.line)
-    fail error
   }
 }
 

@@ -78,14 +78,14 @@ test "a decimal comma or a missing cell isn't taken for a reading" {
 
 test "a cell may have a comma, but not a line break, even in the header" {
   expect parse("coin,degrees,note\n\"a,b\",1,\"worn, retaken\"") == [coin("a,b", [1])]
-  expect parse("coin,degrees,note\n\"a,b\",1,\"worn\nretaken\"") fails :joined_lines(2)
-  expect parse("coin,degrees,note\na,1,\"worn,\nretaken\"") fails :joined_lines(2)
-  expect parse("\ncoin,degrees,\"note\na,180,x\"\na,0,x") fails :joined_lines(2)
+  expect parse("coin,degrees,note\n\"a,b\",1,\"worn\nretaken\"") fails :open_quote(2)
+  expect parse("coin,degrees,note\na,1,\"worn,\nretaken\"") fails :open_quote(2)
+  expect parse("\ncoin,degrees,\"note\na,180,x\"\na,0,x") fails :open_quote(2)
 }
 
 test "stray quotes can't join lines where they meet, with no comma between them" {
-  expect parse("coin,degrees,\"note\n\",1,x\na,2,\"\na\",3,x\n") fails :joined_lines(1)
-  expect parse("coin,degrees,note\n\"a,1\",\"\n7\",\"180,x\"\n") fails :joined_lines(2)
+  expect parse("coin,degrees,\"note\n\",1,x\na,2,\"\na\",3,x\n") fails :open_quote(1)
+  expect parse("coin,degrees,note\n\"a,1\",\"\n7\",\"180,x\"\n") fails :open_quote(2)
 }
 
 test "an invisible character in a heading doesn't hide its column" {

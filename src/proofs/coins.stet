@@ -16,15 +16,6 @@ spec fn have_different_names<R: Reading>(coins: [Coin<R>]) -> Bool {
   }
 }
 
-// The reader is as `csv.reader` made it, apart from how far it has read.
-spec fn is_ready(rows: csv.Reader) -> Bool {
-  rows.separator_byte() == ','
-    and not rows.is_exact()
-    and not rows.has_failed()
-    and rows.names.size == 0
-    and rows.max_cells == Size.largest()
-}
-
 proof fn one_more_entry<R: Reading>(
   before: Map<Text, List<R>>,
   after: Map<Text, List<R>>,
