@@ -1,5 +1,6 @@
 // Which photographs the user chose to turn or to set aside.
-import ./coins { Coin, Measurement }
+import ./coins { Coin }
+import ./reading { Measurement }
 import ./spelling
 
 pub type Correction = kept | turned | set_aside

@@ -3,7 +3,7 @@
 import csv
 import unicode
 import ./angle { Angle }
-import ./coins { Measurement, Reading }
+import ./reading { Measurement, Reading }
 import ./spelling
 
 // What one row says.

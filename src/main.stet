@@ -6,10 +6,11 @@ import io
 import system
 import ./angle { Angle }
 import ./axis { Threshold }
-import ./coins { Measurement }
+import ./coins
 import ./corrections { Corrections }
 import ./file_format
 import ./photos
+import ./reading { Measurement }
 import ./report
 
 // Averages each coin's readings into a die axis, as a clock hour.

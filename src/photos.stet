@@ -3,10 +3,11 @@ import ./angle { Angle, degree, half_turn }
 import ./arc { Arc, Readings }
 import ./axis { Threshold }
 import ./catalog
-import ./coins { Coin, Measurement }
+import ./coins { Coin }
 import ./corrections { Correction, Corrections }
 import ./file_format { Entry }
 import ./odd { Limit, Peers }
+import ./reading { Measurement }
 
 part proofs/photos
 

@@ -3,12 +3,13 @@ import unicode
 import ./angle { Angle }
 import ./arc { Readings }
 import ./axis { Threshold }
-import ./coins { Coin, Measurement }
+import ./coins { Coin }
 import ./corrections { Correction, Corrections }
 import ./file_format
 import ./hour
 import ./odd
 import ./photos { Photo, Review }
+import ./reading { Measurement }
 
 part proofs/report
 
