@@ -1,5 +1,6 @@
 import tasks
 import ./angle { degree }
+import ./problems { unclosed }
 import ./sheet
 
 fn coin(name: Str, degrees: [Int]) -> Coin<Angle> {
@@ -201,8 +202,6 @@ test "each line's reading is counted or the file is refused, wherever quotes str
 
   expect measured == [coin("a", List.filled_by(typings.size - 1, at => at + 1))]
 }
-
-const unclosed = "a quote isn't closed on this line, and each row has to be one line"
 
 // A line below the header, and what's wrong with it when it's read by itself.
 table Line    | text: Str         | mistake: Str? {

@@ -3,6 +3,7 @@ import random
 import shlex
 import server/scenarios { CommandResult, run_command, start_command }
 import ./model { degree }
+import ./problems { unclosed }
 import ./sheet { Sheet }
 
 const sample = """
@@ -19,22 +20,38 @@ const sample = """
   solidus,179.25
   """
 
-const sample_report = """
-  coin      readings  average  spread  hour
-  denarius         2     0.00    2.00  12
-  drachm           2    15.00   10.00  1 (tie)
-  follis           3        -  181.00  ambiguous
-  solidus          3   179.58    6.50  6
-
-  Angles are in clockwise degrees, and are printed rounded down.
-  Spread: the shortest arc that holds all of a coin's readings.
-  Ambiguous: a coin with a spread of 150 or more gets no hour.
-  Tie rule: an average exactly halfway takes the clockwise hour (15 is 1, 345 is 12).
-
+const hoard = """
+  coin,photo,degrees
+  follis,f1,2
+  follis,f1,4
+  follis,f2,181
+  follis,f2,183
+  follis,f3,358
+  denarius,d1,359
+  denarius,d2,1
+  as,a3,91
+  as,a1,0
+  as,a2,1
   """
 
 fn with_tool(scene: fn()) {
   scenarios.run(main, autostart: false, files: [("in", sample)], scene)
+}
+
+// A whole run that prints these tables, and then the rules.
+fn reported(tables: Str, threshold: Str = "150") -> CommandResult {
+  CommandResult { stdout: "{tables}\n\n{report.expected_rules(threshold)}" }
+}
+
+// A report on photographs has one more rule.
+fn reported_with_photos(tables: Str, threshold: Str = "150", limit: Str = "30") -> CommandResult {
+  odd_rule = "Odd: a photograph that disagrees, by {limit} or more, with itself or with most of the coin's others.\n"
+  CommandResult { stdout: reported(tables, threshold).stdout + odd_rule }
+}
+
+// A whole run that refuses the file, or with 2 the command line.
+fn refused_with(message: Str, exit_code: u8 = 1) -> CommandResult {
+  CommandResult { exit_code, stderr: "die-axis: {message}\n" }
 }
 
 fn unpadded_lines(text: Str) -> List<Text> {
@@ -42,10 +59,18 @@ fn unpadded_lines(text: Str) -> List<Text> {
 }
 
 test "it reports on a file or on standard input" with scenarios {
+  expected = reported("""
+    coin      readings  average  spread  hour
+    denarius         2     0.00    2.00  12
+    drachm           2    15.00   10.00  1 (tie)
+    follis           3        -  181.00  ambiguous
+    solidus          3   179.58    6.50  6
+    """)
+
   with_tool(() => {
-    expect run_command("in") == CommandResult { stdout: sample_report }
-    expect run_command("", input: sample) == CommandResult { stdout: sample_report }
-    expect run_command("-", input: sample) == CommandResult { stdout: sample_report }
+    expect run_command("in") == expected
+    expect run_command("", input: sample) == expected
+    expect run_command("-", input: sample) == expected
   })
 }
 
@@ -61,7 +86,7 @@ test "a spreadsheet's export is read, with its blank rows, signs and spellings" 
   ].join("\r\n")
 
   with_tool(() => {
-    expect run_command("-", input: input + "\r\n") == with_plain_rules("""
+    expect run_command("-", input: input + "\r\n") == reported("""
       coin   readings  average  spread  hour
       Nîmes         2   345.00   30.00  12 (tie)
       RIC 4         2     0.00    2.00  12
@@ -107,7 +132,7 @@ test "the highest threshold still leaves opposite and scattered readings ambiguo
     """
 
   with_tool(() => {
-    expect run_command("-t 180", input: input) == with_plain_rules(coin_table, "180")
+    expect run_command("-t 180", input: input) == reported(coin_table, "180")
   })
 }
 
@@ -124,10 +149,7 @@ test "a threshold that's out of range is refused" with scenarios {
 test "two different thresholds are refused in every run, and the same one counts once"
     with scenarios {
   option = each("", "--photos", "--turn f2", "--set-aside a3")
-  refusal = CommandResult {
-    exit_code: 2,
-    stderr: "die-axis: --threshold can't have two different values (see --help)\n",
-  }
+  refusal = refused_with("--threshold can't have two different values (see --help)", exit_code: 2)
 
   with_tool(() => {
     once = run_command("-t 20 {option}", input: hoard)
@@ -142,10 +164,8 @@ test "two different thresholds are refused in every run, and the same one counts
 
 test "a bad row stops the run before any coin is reported" with scenarios {
   with_tool(() => {
-    expect run_command("", input: "coin,degrees\na,1\nb,400\n") == CommandResult {
-      exit_code: 1,
-      stderr: "die-axis: line 3: the reading \"400\" isn't between -360 and 360\n",
-    }
+    expect run_command("", input: "coin,degrees\na,1\nb,400\n")
+      == refused_with("line 3: the reading \"400\" isn't between -360 and 360")
   })
 }
 
@@ -179,13 +199,6 @@ test "ditto marks can't hide an upside-down photograph" with scenarios {
   })
 }
 
-// A whole run that refuses the file.
-fn refused_with(message: Str) -> CommandResult {
-  CommandResult { exit_code: 1, stderr: "die-axis: {message}\n" }
-}
-
-const unclosed = "a quote isn't closed on this line, and each row has to be one line"
-
 test "two ditto marks can't swallow a reading, whatever ends the line between them" with scenarios {
   end = each("\n", "\r\n", "\r")
   with_tool(() => {
@@ -208,7 +221,7 @@ test "a stray quote is blamed on its own line, and not on a later row's quote" w
 test "a blank row that's quoted across lines is skipped, and its lines are counted" with scenarios {
   start = "coin,degrees\na,1\n\"\n\"\n"
   with_tool(() => {
-    expect run_command("", input: start + "a,2\n") == with_plain_rules("""
+    expect run_command("", input: start + "a,2\n") == reported("""
       coin  readings  average  spread  hour
       a            2     1.50    1.00  12
       """)
@@ -240,7 +253,7 @@ test "a name may have a quote in it, and an unused column may have a ditto mark"
   ].join("\r\n")
 
   with_tool(() => {
-    expect run_command("", input: input + "\r\n") == with_plain_rules("""
+    expect run_command("", input: input + "\r\n") == reported("""
       coin      readings  average  spread  hour
       2" tray          1    10.00    0.00  12
       O'Neil 1         1    90.00    0.00  3
@@ -264,8 +277,7 @@ test "a letter that isn't UTF-8 is named by its line, unless an earlier one has 
 
 test "a missing file is named" with scenarios {
   with_tool(() => {
-    expect run_command("x")
-      == CommandResult { exit_code: 2, stderr: "die-axis: \"x\": no such file or folder\n" }
+    expect run_command("x") == refused_with("\"x\": no such file or folder", exit_code: 2)
   })
 }
 
@@ -277,26 +289,11 @@ test "a reader that goes away ends the tool with 141" with scenarios {
   })
 }
 
-// A whole run that prints this table of coins, and then the rules.
-fn with_plain_rules(coin_table: Str, threshold: Str = "150") -> CommandResult {
-  CommandResult {
-    stdout: """
-      {coin_table}
-
-      Angles are in clockwise degrees, and are printed rounded down.
-      Spread: the shortest arc that holds all of a coin's readings.
-      Ambiguous: a coin with a spread of {threshold} or more gets no hour.
-      Tie rule: an average exactly halfway takes the clockwise hour (15 is 1, 345 is 12).
-
-      """,
-  }
-}
-
 test "numbered coins are listed with 2 before 10" with scenarios {
   input = "coin,degrees\n10,359\n2,10\n100,2\n1,90\n11,180\n2,20\n10,1\n100,181\n"
   with_tool(() => {
     scenarios.write_file("hoard.csv", input)
-    expect run_command("hoard.csv") == with_plain_rules("""
+    expect run_command("hoard.csv") == reported("""
       coin  readings  average  spread  hour
       1            1    90.00    0.00  3
       2            2    15.00   10.00  1 (tie)
@@ -322,7 +319,7 @@ test "each number in a name counts, and a point or a dash is no part of one" wit
     """
 
   with_tool(() => {
-    expect run_command("", input: input) == with_plain_rules("""
+    expect run_command("", input: input) == reported("""
       coin       readings  average  spread  hour
       1.9               1   180.00    0.00  6
       1.10              1   150.00    0.00  5
@@ -354,7 +351,7 @@ test "letters and Roman numerals go character by character" with scenarios {
     """
 
   with_tool(() => {
-    expect run_command("", input: input) == with_plain_rules("""
+    expect run_command("", input: input) == reported("""
       coin  readings  average  spread  hour
       #3           1   210.00    0.00  7
       9            1   180.00    0.00  6
@@ -381,7 +378,7 @@ test "a number in a name may be of any length" with scenarios {
     """
 
   with_tool(() => {
-    expect run_command("", input: input) == with_plain_rules("""
+    expect run_command("", input: input) == reported("""
       coin                                             readings  average  spread  hour
       n7                                                      1   270.00    0.00  9
       n999999999999999999999999999999999999999999998          1   180.00    0.00  6
@@ -400,14 +397,14 @@ test "numbered coins keep their order under a threshold that's given twice" with
     """
 
   with_tool(() => {
-    expect run_command("-t 90 --threshold 90.0", input: input) == with_plain_rules(coin_table, "90")
+    expect run_command("-t 90 --threshold 90.0", input: input) == reported(coin_table, "90")
   })
 }
 
 test "names that differ only in leading zeros stay apart, whichever row is first" with scenarios {
   rows = each("7,0\n007,180\n07,90\n7,2", "07,90\n7,2\n7,0\n007,180")
   with_tool(() => {
-    expect run_command("", input: "coin,degrees\n" + rows) == with_plain_rules("""
+    expect run_command("", input: "coin,degrees\n" + rows) == reported("""
       coin  readings  average  spread  hour
       007          1   180.00    0.00  6
       07           1    90.00    0.00  3
@@ -544,48 +541,16 @@ test "the first bad row is named by its line, wherever it is" (
   rest = layout.body(below) + layout.line("a", "north", "")
   with_tool(() => {
     for (row, message) in mistakes {
-      expect run_command("", input: start + row + rest) == CommandResult {
-        exit_code: 1,
-        stderr: "die-axis: line {start.count("\n") + 1}: {message}\n",
-      }
+      expect run_command("", input: start + row + rest)
+        == refused_with("line {start.count("\n") + 1}: {message}")
     }
   })
-}
-
-const hoard = """
-  coin,photo,degrees
-  follis,f1,2
-  follis,f1,4
-  follis,f2,181
-  follis,f2,183
-  follis,f3,358
-  denarius,d1,359
-  denarius,d2,1
-  as,a3,91
-  as,a1,0
-  as,a2,1
-  """
-
-// A whole run that prints these tables, and then the rules.
-fn with_rules(tables: Str, threshold: Str = "150", limit: Str = "30") -> CommandResult {
-  CommandResult {
-    stdout: """
-      {tables}
-
-      Angles are in clockwise degrees, and are printed rounded down.
-      Spread: the shortest arc that holds all of a coin's readings.
-      Ambiguous: a coin with a spread of {threshold} or more gets no hour.
-      Tie rule: an average exactly halfway takes the clockwise hour (15 is 1, 345 is 12).
-      Odd: a photograph that disagrees, by {limit} or more, with itself or with most of the coin's others.
-
-      """,
-  }
 }
 
 test "a sideways and an upside-down photograph are found" with scenarios {
   with_tool(() => {
     scenarios.write_file("hoard.csv", hoard)
-    expect run_command("--photos hoard.csv") == with_rules("""
+    expect run_command("--photos hoard.csv") == reported_with_photos("""
       coin      readings  average  spread  hour
       as               3    30.66   91.00  1
       denarius         2     0.00    2.00  12
@@ -643,7 +608,8 @@ test "a threshold below 30 is the limit for photographs too" with scenarios {
       e     s             1   180.00    0.00  odd
       e     t             1   181.00    0.00  odd
       """
-    expect run_command("--photos -t 20", input: input) == with_rules(tables, "20", limit: "20")
+    expect run_command("--photos -t 20", input: input)
+      == reported_with_photos(tables, "20", limit: "20")
   })
 }
 
@@ -662,7 +628,8 @@ test "every spread has as many places as the threshold, in both tables" with sce
     """
 
   with_tool(() => {
-    expect run_command("-t 120.1250 --photos", input: input) == with_rules(tables, "120.125")
+    expect run_command("-t 120.1250 --photos", input: input)
+      == reported_with_photos(tables, "120.125")
   })
 }
 
@@ -683,7 +650,7 @@ test "a threshold of three places holds for corrected coins and their photograph
 
   with_tool(() => {
     expect run_command("-t 0.005 --turn p7 --set-aside x", input: input)
-      == with_rules(tables, "0.005", limit: "0.005")
+      == reported_with_photos(tables, "0.005", limit: "0.005")
   })
 }
 
@@ -696,14 +663,14 @@ test "zeros at the end of a threshold add no places to a spread" with scenarios 
     """
 
   with_tool(() => {
-    expect run_command("-t 120.500", input: input) == with_plain_rules(coin_table, "120.5")
+    expect run_command("-t 120.500", input: input) == reported(coin_table, "120.5")
   })
 }
 
 test "it says so if no photograph is odd" with scenarios {
   with_tool(() => {
     input = "coin,photo,degrees\na,p,345\na,q,14.99\nb,p,180\n"
-    expect run_command("--photos", input: input) == with_rules("""
+    expect run_command("--photos", input: input) == reported_with_photos("""
       coin  readings  average  spread  hour
       a            2   359.99   29.99  12
       b            1   180.00    0.00  6
@@ -716,23 +683,13 @@ test "it says so if no photograph is odd" with scenarios {
 test "the column of photographs is ignored unless it's asked for" with scenarios {
   with_tool(() => {
     input = "coin,photo,degrees,photo\na,,0,x\na,q,91,\n"
-    expect run_command("", input: input) == CommandResult {
-      stdout: """
-        coin  readings  average  spread  hour
-        a            2    45.50   91.00  2
+    expect run_command("", input: input) == reported("""
+      coin  readings  average  spread  hour
+      a            2    45.50   91.00  2
+      """)
 
-        Angles are in clockwise degrees, and are printed rounded down.
-        Spread: the shortest arc that holds all of a coin's readings.
-        Ambiguous: a coin with a spread of 150 or more gets no hour.
-        Tie rule: an average exactly halfway takes the clockwise hour (15 is 1, 345 is 12).
-
-        """,
-    }
-
-    expect run_command("--photos", input: input) == CommandResult {
-      exit_code: 1,
-      stderr: "die-axis: the first row has to name the column photo, once\n",
-    }
+    expect run_command("--photos", input: input)
+      == refused_with("the first row has to name the column photo, once")
   })
 }
 
@@ -740,7 +697,7 @@ test "a photograph's long name only stops its own table from being lined up" wit
   with_tool(() => {
     name = "é".repeat(201)
     expect run_command("--photos", input: "coin,photo,degrees\na,{name},0\na,q,90")
-      == with_rules("""
+      == reported_with_photos("""
         coin  readings  average  spread  hour
         a            2    45.00   90.00  2 (tie)
 
@@ -755,7 +712,7 @@ test "a coin's long name doesn't affect a table that it isn't in" with scenarios
   with_tool(() => {
     name = "é".repeat(201)
     input = "coin,photo,degrees\n{name},p,0\na,p,0\na,p,40"
-    expect run_command("--photos", input: input) == with_rules("""
+    expect run_command("--photos", input: input) == reported_with_photos("""
       coin  readings  average  spread  hour
       a  2  20.00  40.00  1
       {name}  1  0.00  0.00  12
@@ -769,7 +726,7 @@ test "a coin's long name doesn't affect a table that it isn't in" with scenarios
 test "a photograph can be turned or set aside, and naming it twice counts once" with scenarios {
   with_tool(() => {
     scenarios.write_file("hoard.csv", hoard)
-    expect run_command("--turn f2 --set-aside a3 --turn f2 hoard.csv") == with_rules("""
+    expect run_command("--turn f2 --set-aside a3 --turn f2 hoard.csv") == reported_with_photos("""
       coin      readings  average  spread  hour
       as               2     0.50    1.00  12 (corrected)
       denarius         2     0.00    2.00  12
@@ -800,27 +757,28 @@ test "a correction applies to every coin in the photograph, and may leave no rea
     """
 
   with_tool(() => {
-    expect run_command("--set-aside blurred --turn ' tray   1'", input: input) == with_rules("""
-      coin    readings  average  spread  hour
-      drachm         2    15.00   10.00  1 (tie) (corrected)
-      obol           3        -  178.00  ambiguous (corrected)
-      stater         0        -       -  none (corrected)
+    expect run_command("--set-aside blurred --turn ' tray   1'", input: input)
+      == reported_with_photos("""
+        coin    readings  average  spread  hour
+        drachm         2    15.00   10.00  1 (tie) (corrected)
+        obol           3        -  178.00  ambiguous (corrected)
+        stater         0        -       -  none (corrected)
 
-      coin    photo    readings  average  spread  note
-      drachm  tray 1          1    20.00    0.00  turned
-      drachm  x               1    10.00    0.00  -
-      obol    tray 1          1   270.00    0.00  turned, odd
-      obol    y               1    92.00    0.00  -
-      obol    z               1    94.00    0.00  -
-      stater  blurred         2        -  180.00  set aside
-      """)
+        coin    photo    readings  average  spread  note
+        drachm  tray 1          1    20.00    0.00  turned
+        drachm  x               1    10.00    0.00  -
+        obol    tray 1          1   270.00    0.00  turned, odd
+        obol    y               1    92.00    0.00  -
+        obol    z               1    94.00    0.00  -
+        stater  blurred         2        -  180.00  set aside
+        """)
   })
 }
 
 test "a photograph that's set aside has no say in which are odd" with scenarios {
   with_tool(() => {
     input = "coin,photo,degrees\na,p,0\na,q,90\na,r,1\nb,p,0\nb,r,90"
-    expect run_command("--set-aside r", input: input) == with_rules("""
+    expect run_command("--set-aside r", input: input) == reported_with_photos("""
       coin  readings  average  spread  hour
       a            2    45.00   90.00  2 (tie) (corrected)
       b            1     0.00    0.00  12 (corrected)
@@ -848,7 +806,7 @@ test "numbered photographs are listed with 9 before 10, as their coins are" with
     """
 
   with_tool(() => {
-    expect run_command("--turn IMG_9", input: input) == with_rules("""
+    expect run_command("--turn IMG_9", input: input) == reported_with_photos("""
       coin  readings  average  spread  hour
       c2           1    60.00    0.00  2
       c9           3    30.66   91.00  1
@@ -868,7 +826,7 @@ test "numbered photographs are listed with 9 before 10, as their coins are" with
 test "a correction leaves alone a photograph that differs only in leading zeros" with scenarios {
   with_tool(() => {
     input = "coin,photo,degrees\na,p7,180\na,p07,2\na,p6,4\na,p7,184\na,p07,6"
-    expect run_command("--turn p7", input: input) == with_rules("""
+    expect run_command("--turn p7", input: input) == reported_with_photos("""
       coin  readings  average  spread  hour
       a            5     3.20    6.00  12 (corrected)
 
@@ -883,10 +841,7 @@ test "a correction leaves alone a photograph that differs only in leading zeros"
 test "a bad reading is a mistake, even if it's set aside" with scenarios {
   with_tool(() => {
     expect run_command("--set-aside q", input: "coin,photo,degrees\na,p,5\na,q,north\n")
-      == CommandResult {
-        exit_code: 1,
-        stderr: "die-axis: line 3: the reading \"north\" isn't a plain decimal number, such as 172.5\n",
-      }
+      == refused_with("line 3: the reading \"north\" isn't a plain decimal number, such as 172.5")
   })
 }
 
@@ -904,17 +859,14 @@ test "a name that's in no row, or is both turned and set aside, is a wrong optio
 
   with_tool(() => {
     expect run_command(options, input: "coin,photo,degrees\na,img_9,5\n")
-      == CommandResult { exit_code: 2, stderr: "die-axis: {message}\n" }
+      == refused_with("{message}", exit_code: 2)
   })
 }
 
 test "contradictory corrections are refused before a mistake in the file is" with scenarios {
   with_tool(() => {
     expect run_command("--turn p --set-aside ' p'", input: "coin,photo,degrees\na,p,north\n")
-      == CommandResult {
-        exit_code: 2,
-        stderr: "die-axis: a photograph can't be both turned and set aside: \"p\"\n",
-      }
+      == refused_with("a photograph can't be both turned and set aside: \"p\"", exit_code: 2)
   })
 }
 

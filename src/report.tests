@@ -15,16 +15,23 @@ test "a printed average stays within its hour, and below 360" {
   expect row_for("359.999") == "a|1|359.99|0.00|12"
 }
 
+// The rules below every report. The tests of the whole command expect these too.
+pub fn expected_rules(stated: Str) -> Text {
+  """
+    Angles are in clockwise degrees, and are printed rounded down.
+    Spread: the shortest arc that holds all of a coin's readings.
+    Ambiguous: a coin with a spread of {stated} or more gets no hour.
+    Tie rule: an average exactly halfway takes the clockwise hour (15 is 1, 345 is 12).
+
+    """
+}
+
 test "the report states the tie rule and the threshold" {
   expect write([Coin { name: "denarius", readings: [0] }], angle.parse("120.125")) == """
     coin      readings  average  spread  hour
     denarius         1     0.00   0.000  12
 
-    Angles are in clockwise degrees, and are printed rounded down.
-    Spread: the shortest arc that holds all of a coin's readings.
-    Ambiguous: a coin with a spread of 120.125 or more gets no hour.
-    Tie rule: an average exactly halfway takes the clockwise hour (15 is 1, 345 is 12).
-
+    {expected_rules("120.125")}
     """
 }
 
