@@ -1,6 +1,8 @@
 // Finds the shortest stretch of the circle that holds a coin's readings.
 import ./angle { Angle, clockwise }
 
+part proofs/arc
+
 pub type Readings = List<Angle> where it.size > 0
 
 // Runs clockwise from `start`, and includes both of its ends.
@@ -45,9 +47,4 @@ fn shortest_of_sorted(readings: [Angle]) -> Arc {
   }
 
   best
-}
-
-pub proof fn order_is_ignored(readings: Readings, shuffled: Readings) {
-  require is_permutation(readings, shuffled)
-  claim shortest(readings) == shortest(shuffled)
 }

@@ -4,6 +4,8 @@ import ./arc { Arc, Readings }
 import ./hour { Hour }
 import ./mean { pull }
 
+part proofs/axis
+
 // The spread at which a coin becomes ambiguous. It can't be set above half a turn, since exactly
 // opposite readings have no average.
 pub type Threshold = Angle where 0 < it <= half_turn
@@ -60,13 +62,4 @@ spec fn is_average(direction: Angle, readings: [Angle]) -> Bool {
   0 <= pull(readings, direction) < readings.size and every a in readings {
     every b in readings { offset(direction, a) - offset(direction, b) < half_turn }
   }
-}
-
-pub proof fn order_is_ignored(readings: Readings, shuffled: Readings, threshold: Threshold) {
-  require is_permutation(readings, shuffled)
-  claim estimate(readings, threshold) == estimate(shuffled, threshold)
-
-  arc.order_is_ignored(readings, shuffled)
-  span = arc.shortest(readings)
-  if span.width < threshold { mean.order_is_ignored(span, readings, shuffled) }
 }

@@ -31,33 +31,7 @@ spec fn are_digits(bytes: [u8]) -> Bool {
   every byte in bytes { is_digit(byte) }
 }
 
-// Of two names that differ only in one number, the one with the smaller number is listed first.
-pub proof fn smaller_number_comes_first(start: [u8], smaller: [u8], larger: [u8], end: [u8]) {
-  require is_number(smaller), is_number(larger)
-  require value_of_digits(smaller, 10) < value_of_digits(larger, 10)
-
-  // Those are whole runs of digits.
-  require start.size == 0 or not is_digit(start[start.size - 1])
-  require end.size == 0 or not is_digit(end[0])
-  claim comes_before(start + smaller + end, start + larger + end)
-  claim not comes_before(start + larger + end, start + smaller + end)
-
-  run_ends(smaller, end)
-  same_start_is_skipped(start, smaller + end, larger + end)
-}
-
 spec fn is_number(bytes: [u8]) -> Bool { bytes.size > 0 and are_digits(bytes) }
-
-// Sorting by `sort_key` gives exactly that order.
-pub proof fn keys_decide(a: [u8], b: [u8]) {
-  about comes_before
-  claim comes_before(a, b) == (key_of(a).less(key_of(b)) or (key_of(a) == key_of(b) and a.less(b)))
-
-  keys_follow_the_rule(a, b)
-
-  // The keys are equal just if the rule puts neither name first.
-  keys_follow_the_rule(b, a)
-}
 
 // Sorting by this lists names in the catalog's order. The name itself settles a tie, as between 007
 // and 7, which the order of the rows would otherwise do.

@@ -69,34 +69,6 @@ fn coins_in<R: Reading>(input: [u8]) -> List<Coin<R>> {
   coins
 }
 
-// These are the same coins in the same order, though each one's readings may be in another.
-pub spec fn are_alike<R: Reading>(coins: [Coin<R>], others: [Coin<R>]) -> Bool {
-  coins.size == others.size and every at, coin in coins {
-    coin.name == others[at].name and is_permutation(coin.readings, others[at].readings)
-  }
-}
-
-// Reordering the rows of a valid file leaves it valid, and only reorders each coin's readings.
-pub proof fn order_is_ignored<R: Reading>(
-  input: [u8],
-  coins: [Coin<R>],
-  shuffled: [u8],
-  others: [Coin<R>],
-) {
-  require is_valid<R>(input), file_format.is_reordering(input, shuffled)
-  claim is_valid<R>(shuffled)
-  claim if are_grouped(coins, entries_in<R>(input))
-      and are_grouped(others, entries_in<R>(shuffled)) {
-    are_alike(coins, others)
-  }
-
-  header = rows_in(input)[0]
-  entries_are_reordered<R>(header, rows_in(input)[1..], rows_in(shuffled)[1..])
-  if are_grouped(coins, entries_in<R>(input)) and are_grouped(others, entries_in<R>(shuffled)) {
-    groups_are_reordered(coins, entries_in<R>(input), others, entries_in<R>(shuffled))
-  }
-}
-
 // The whole input, or else the lines above the first one that isn't UTF-8.
 fn leading_text(input: [u8]) -> Str {
   claim if is_utf8(input) { result.bytes == input } else { result.size < input.size }

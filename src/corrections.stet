@@ -3,6 +3,8 @@ import ./coins { Coin }
 import ./reading { Measurement }
 import ./spelling
 
+part proofs/corrections
+
 pub type Correction = kept | turned | set_aside
 
 // The names are tidied and in order, so it doesn't matter how or in what order they were given.
@@ -35,34 +37,8 @@ pub fn Corrections.new(to_turn: [Text], to_set_aside: [Text]) -> Corrections {
   Corrections { turned, set_aside }
 }
 
-// Neither the order of the names nor a repeated one makes any difference.
-pub proof fn order_is_ignored(
-  to_turn: [Text],
-  to_set_aside: [Text],
-  other_to_turn: [Text],
-  other_to_set_aside: [Text],
-) {
-  require are_same_names(to_turn, other_to_turn), are_same_names(to_set_aside, other_to_set_aside)
-  claim if Corrections(to_turn, to_set_aside) returns chosen {
-    identical(Corrections(other_to_turn, other_to_set_aside), chosen)
-  }
-
-  // The corrections are made from nothing but the two tidied lists.
-  tidied_alike(to_turn, other_to_turn)
-
-  // So the same goes for the second.
-  tidied_alike(to_set_aside, other_to_set_aside)
-}
-
 spec fn are_same_names(typed: [Text], retyped: [Text]) -> Bool {
   (every name in typed { retyped.has(name) }) and every name in retyped { typed.has(name) }
-}
-
-proof fn tidied_alike(typed: [Text], retyped: [Text]) {
-  require are_same_names(typed, retyped)
-  claim tidied(typed) == tidied(retyped)
-
-  same_members_sorted(tidied(typed), tidied(retyped), (a, b) => a < b)
 }
 
 pub fn Corrections.for_photo(self, name: Str) -> Correction {

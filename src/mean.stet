@@ -2,6 +2,8 @@
 import ./angle { Angle, clockwise, half_turn, offset }
 import ./arc { Arc, Readings }
 
+part proofs/mean
+
 // The true mean may fall between two units, and `direction` is then the one before it. Each hour
 // begins on a whole unit, so both are always in the same hour.
 pub data Mean { direction: Angle, is_exact: Bool }
@@ -30,28 +32,4 @@ pub fn along(span: Arc, readings: Readings) -> Mean {
   direction = angle.turned(span.start, total / readings.size)
   proof pull_within_arc(span, readings, direction)
   Mean { direction, is_exact: total % readings.size == 0 }
-}
-
-pub proof fn order_is_ignored(span: Arc, readings: Readings, shuffled: Readings) {
-  require is_permutation(readings, shuffled)
-  require span.holds(readings), span.holds(shuffled), span.width < half_turn
-  claim along(span, readings) == along(span, shuffled)
-
-  first = along(span, readings).direction
-  second = along(span, shuffled).direction
-  pull_within_arc(span, readings, first)
-  pull_within_arc(span, shuffled, second)
-  prove clockwise(span.start, first) == clockwise(span.start, second)
-}
-
-// Within less than half a turn, the circle behaves like a straight line.
-proof fn pull_within_arc(span: Arc, readings: [Angle], direction: Angle) {
-  require span.holds(readings), clockwise(span.start, direction) <= span.width < half_turn
-  claim pull(readings, direction)
-    == readings.sum(reading => clockwise(span.start, reading))
-      - readings.size * clockwise(span.start, direction)
-
-  if readings.size > 0 {
-    pull_within_arc(span, readings[..readings.size - 1], direction)
-  }
 }

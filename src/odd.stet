@@ -24,16 +24,6 @@ pub spec fn are_close(span: Arc, other: Arc, limit: Limit) -> Bool {
     or max(other.width, clockwise(other.start, span.start) + span.width) < limit
 }
 
-// So a photograph's arc is all that's needed to compare it with another.
-pub proof fn arcs_decide(readings: Readings, others: Readings, limit: Limit) {
-  claim disagree(readings, others, limit)
-    == not are_close(arc.shortest(readings), arc.shortest(others), limit)
-
-  span = arc.shortest(readings)
-  other = arc.shortest(others)
-  if are_close(span, other, limit) { close_arcs_agree(readings, span, others, other, limit) }
-}
-
 // Comparing every pair of photographs would take hours for a large file. So this keeps the ends of
 // their arcs in order, and counts them by binary search. An arc that's as wide as the limit agrees
 // with nothing, and is only in `count`. An end is past a full turn if its arc crosses twelve.

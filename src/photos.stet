@@ -32,15 +32,6 @@ pub spec fn edited_by_hand(entries: [Entry<Measurement>], chosen: Corrections) -
     .map(entry => Entry<Angle> { name: entry.name, reading: retyped(entry.reading, chosen) })
 }
 
-pub proof fn each_coin_is_edited(name: [u8], entries: [Entry<Measurement>], chosen: Corrections) {
-  claim coins.readings_of(name, edited_by_hand(entries, chosen))
-    == by_hand(coins.readings_of(name, entries), chosen)
-
-  if entries.size > 0 {
-    each_coin_is_edited(name, entries[..entries.size - 1], chosen)
-  }
-}
-
 spec fn retyped(measured: Measurement, chosen: Corrections) -> Angle {
   turn = if chosen.for_photo(measured.photo) == :turned { 180 * degree } else { 0 }
   (measured.angle + turn) % (360 * degree)
@@ -104,18 +95,6 @@ pub fn review(coin: Coin<Measurement>, chosen: Corrections, threshold: Threshold
   found = review_sorted(coin.name, sorted, chosen, threshold)
   proof groups_are_reordered(found.photos, sorted, coin.readings, chosen)
   found
-}
-
-pub proof fn order_is_ignored(
-  coin: Coin<Measurement>,
-  other: Coin<Measurement>,
-  chosen: Corrections,
-  threshold: Threshold,
-) {
-  require coin.name == other.name, is_permutation(coin.readings, other.readings)
-  claim review(coin, chosen, threshold) == review(other, chosen, threshold)
-
-  prove coin.readings.sorted() == other.readings.sorted()
 }
 
 fn review_sorted(

@@ -1,5 +1,33 @@
-// What stays true as the rows are read and grouped, and why their order doesn't matter.
+// Why the order of the rows doesn't matter, and what stays true as they're read and grouped.
 part of coins
+
+// These are the same coins in the same order, though each one's readings may be in another.
+pub spec fn are_alike<R: Reading>(coins: [Coin<R>], others: [Coin<R>]) -> Bool {
+  coins.size == others.size and every at, coin in coins {
+    coin.name == others[at].name and is_permutation(coin.readings, others[at].readings)
+  }
+}
+
+// Reordering the rows of a valid file leaves it valid, and only reorders each coin's readings.
+pub proof fn order_is_ignored<R: Reading>(
+  input: [u8],
+  coins: [Coin<R>],
+  shuffled: [u8],
+  others: [Coin<R>],
+) {
+  require is_valid<R>(input), file_format.is_reordering(input, shuffled)
+  claim is_valid<R>(shuffled)
+  claim if are_grouped(coins, entries_in<R>(input))
+      and are_grouped(others, entries_in<R>(shuffled)) {
+    are_alike(coins, others)
+  }
+
+  header = rows_in(input)[0]
+  entries_are_reordered<R>(header, rows_in(input)[1..], rows_in(shuffled)[1..])
+  if are_grouped(coins, entries_in<R>(input)) and are_grouped(others, entries_in<R>(shuffled)) {
+    groups_are_reordered(coins, entries_in<R>(input), others, entries_in<R>(shuffled))
+  }
+}
 
 // The map has all of these entries, each under its own name, and nothing else.
 spec fn holds<R: Reading>(by_name: Map<Text, List<R>>, entries: [Entry<R>]) -> Bool {

@@ -1,6 +1,16 @@
 // Why counting the ends of arcs gives the same answer as comparing every pair of photographs.
 part of odd
 
+// So a photograph's arc is all that's needed to compare it with another.
+pub proof fn arcs_decide(readings: Readings, others: Readings, limit: Limit) {
+  claim disagree(readings, others, limit)
+    == not are_close(arc.shortest(readings), arc.shortest(others), limit)
+
+  span = arc.shortest(readings)
+  other = arc.shortest(others)
+  if are_close(span, other, limit) { close_arcs_agree(readings, span, others, other, limit) }
+}
+
 spec fn starts_of(spans: [Arc], limit: Limit) -> [Int] {
   spans.filter(span => span.width < limit).map(span => span.start)
 }

@@ -1,5 +1,27 @@
-// Why sorting groups a coin's readings by photograph, and why arcs are enough to judge those.
+// Why a review ignores the order of the readings, why sorting groups them by photograph, and why
+// arcs are enough to judge those.
 part of photos
+
+pub proof fn each_coin_is_edited(name: [u8], entries: [Entry<Measurement>], chosen: Corrections) {
+  claim coins.readings_of(name, edited_by_hand(entries, chosen))
+    == by_hand(coins.readings_of(name, entries), chosen)
+
+  if entries.size > 0 {
+    each_coin_is_edited(name, entries[..entries.size - 1], chosen)
+  }
+}
+
+pub proof fn order_is_ignored(
+  coin: Coin<Measurement>,
+  other: Coin<Measurement>,
+  chosen: Corrections,
+  threshold: Threshold,
+) {
+  require coin.name == other.name, is_permutation(coin.readings, other.readings)
+  claim review(coin, chosen, threshold) == review(other, chosen, threshold)
+
+  prove coin.readings.sorted() == other.readings.sorted()
+}
 
 spec fn are_runs_of(runs: [List<Measurement>], sorted: [Measurement]) -> Bool {
   (every run in runs { run.size > 0 and sorted.has(run[0]) })
