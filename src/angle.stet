@@ -13,7 +13,6 @@ pub const full_turn: i128 = 360 * degree
 pub type Angle = i128 where 0 <= it < full_turn
 
 pub type Places = Int where 0 <= it <= max_places
-type Hundredths = Decimal(2)
 
 pub table ParseError | message: Str {
   not_a_number       | "isn't a plain decimal number, such as 172.5"
@@ -154,13 +153,29 @@ pub fn format_down(amount: Angle, places: Places) -> Text {
   }
 
   proof rounded_reads_back(amount, places)
-  if places == 0 { return "{amount / degree}" }
+  match places {
+    0 => "{amount / degree}"  // A whole number has no point.
+    2 => format_hundredths(amount)
+    else => format_with_point(amount, places)
+  }
+}
 
-  // This is the usual case, and a Decimal prints it faster.
-  if places == 2 { return Hundredths.units(Int(amount / (degree / 100))).text() }
+type Hundredths = Decimal(2)
 
-  proof split_at_point(amount, places)
-  proof padded_digits(amount % degree / last_place(places), places)
+// This is only here for speed. Nearly every angle in a report has two places, and a Decimal prints
+// those faster than `format_with_point` does.
+fn format_hundredths(amount: Angle) -> Text {
+  Hundredths.units(Int(amount / (degree / 100))).text()
+}
+
+// A Decimal can't do this, since its places are fixed by its type, and stop at 18.
+fn format_with_point(amount: Angle, places: Places) -> Text {
+  proved require places > 0
+  claim result == fixed_point_text(amount / pow10(max_places - places), places) by {
+    split_at_point(amount, places)
+    padded_digits(amount % degree / last_place(places), places)
+  }
+
   fraction = "{amount % degree / last_place(places)}".pad_start(places, '0')
   "{amount / degree}.{fraction}"
 }

@@ -13,8 +13,7 @@ import ./reading { Measurement }
 
 part proofs/report
 
-// An average is rounded down, since the nearest would print 14.999 as 15.00 beside twelve o'clock,
-// against the tie rule.
+// Every average has this many decimal places, and a spread has at least as many.
 const usual_places = 2
 
 const coin_headings: List<Text> = ["coin", "readings", "average", "spread", "hour"]
@@ -82,6 +81,9 @@ fn summarize(readings: Readings, threshold: Threshold) -> Summary {
   claim result.verdict == verdict_text(readings, threshold)
 
   estimate = axis.estimate(readings, threshold)
+
+  // An average is rounded down, since the nearest would print 14.999 as 15.00 beside twelve
+  // o'clock, against the tie rule.
   average = estimate.axis.map(found => angle.format_down(found.average, usual_places)) else "-"
 
   // With fewer places than the threshold, a spread that reaches it could be printed below it.
