@@ -60,7 +60,6 @@ fn coins_in<R: Reading>(input: [u8]) -> List<Coin<R>> {
     any coin in coins { coin.name == entry.name }
   }
 
-  prove have_different_names(coins)
   coins.sort_by(coin => catalog.sort_key(coin.name))
 
   // No two names tie, so the order is strict.

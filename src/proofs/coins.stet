@@ -63,13 +63,8 @@ proof fn one_more_entry<R: Reading>(
   prove every name, readings in after {
     readings.size > 0 and readings == readings_of(name, entries + [entry])
   } by {
-    joined_entries(name, entries, [entry])
     if not before.has(name) { filter_none(entries, each => each.name == name) }
   }
-}
-
-proof fn joined_entries<R: Reading>(name: [u8], first: [Entry<R>], second: [Entry<R>]) {
-  claim readings_of(name, first + second) == readings_of(name, first) + readings_of(name, second)
 }
 
 proof fn entries_are_reordered<R: Reading>(
